@@ -1,0 +1,139 @@
+// A Lark program in memory. An Image can only be made here, so each one has been checked.
+import ./isa { Address, Instruction, address_text, memory_words }
+
+// `size` is in words.
+pub data Routine { name: Text, start: Address, size: Length }
+pub type Length = Int where 1 <= it <= memory_words
+
+pub fn Routine.end(self) -> Int { @start + @size }
+pub fn Routine.contains(self, address: Int) -> Bool { @start <= address < @end() }
+
+pub type Image {
+  pub readonly code: List<Instruction>,      // All of memory from address 0, padding included.
+  pub readonly routines: List<Routine>,      // In order of address.
+  pub readonly tables: List<List<Address>>,  // The routines that each `dispatch` chooses among.
+  pub readonly entry: Address,
+}
+
+pub Image is Equal
+
+pub type Flaw =
+  | too_large
+  | bad_name(Size)
+  | repeated_name(Text)
+  | misplaced_routine(Text)
+  | open_ended_routine(Text)
+  | code_outside_routine(Address)
+  | padding_inside_routine(Address)
+  | jump_leaves_routine(Address)
+  | call_misses_routine(Address)
+  | unknown_table(Address)
+  | bad_table(Size)
+  | bad_entry
+
+pub Flaw is Shown {
+  fn text(self) -> Text {
+    match self {
+      :too_large => "the code doesn't fit in Lark's 256 KiB of memory"
+      :bad_name(index) => "routine {index} has an invalid name"
+      :repeated_name(name) => "two routines are named {name}"
+      :misplaced_routine(name) => "{name} overlaps an earlier routine or the end of the code"
+      :open_ended_routine(name) => "{name} doesn't end with ret, jump or halt"
+      :code_outside_routine(at) => "the instruction at {address_text(at)} is in no routine"
+      :padding_inside_routine(at) => "there's padding inside a routine, at {address_text(at)}"
+      :jump_leaves_routine(at) => "the jump at {address_text(at)} leaves its routine"
+      :call_misses_routine(at) => "the call at {address_text(at)} isn't to the start of a routine"
+      :unknown_table(at) => "the dispatch at {address_text(at)} names a table that doesn't exist"
+      :bad_table(index) => "table {index} is empty, or has an entry that doesn't start a routine"
+      :bad_entry => "the entry point isn't the start of a routine"
+    }
+  }
+}
+
+pub fn Image.new(
+  take code: List<Instruction>,
+  take routines: List<Routine>,
+  take tables: List<List<Address>>,
+  entry: Address,
+) -> Image fails Flaw {
+  if code.size > memory_words { fail :too_large }
+  image = Image { code, routines, tables, entry }
+  image.check_names()
+  image.check_placement()
+  image.check_references()
+  image
+}
+
+// A name is like an identifier in C, so it's safe to print.
+pub fn is_name(word: [u8]) -> Bool {
+  word.first() is some(first)
+    and not first.is_digit()
+    and word.all(byte => byte.is_letter() or byte.is_digit() or byte == '_')
+}
+
+fn Image.check_names(self) fails Flaw {
+  var names = Set<Text>()
+  for index, routine in @routines {
+    if not is_name(routine.name) { fail :bad_name(index) }
+    if names.has(routine.name) { fail :repeated_name(routine.name) }
+    names.add(routine.name)
+  }
+}
+
+fn Image.check_placement(self) fails Flaw {
+  var previous_end = 0
+  for routine in @routines {
+    if routine.start < previous_end or routine.end() > @code.size {
+      fail :misplaced_routine(routine.name)
+    }
+
+    @check_gap(previous_end, routine.start)
+    for address in routine.start..routine.end() {
+      if @code[address].opcode is :pad { fail :padding_inside_routine(address) }
+    }
+
+    // A routine that ran on into the next one would break when the two were moved apart.
+    if @code[routine.end() - 1].opcode.continues { fail :open_ended_routine(routine.name) }
+    previous_end = routine.end()
+  }
+
+  @check_gap(previous_end, @code.size)
+}
+
+fn Image.check_gap(self, start: Size, end: Size) fails Flaw {
+  for address in start..end {
+    if @code[address] != isa.pad { fail :code_outside_routine(address) }
+  }
+}
+
+fn Image.check_references(self) fails Flaw {
+  for routine in @routines {
+    for address in routine.start..routine.end() {
+      operand = @code[address].operand
+      match @code[address].opcode.operand {
+        :label => if not routine.contains(operand) { fail :jump_leaves_routine(address) }
+        :routine => if not @starts_routine(operand) { fail :call_misses_routine(address) }
+        :dispatch_table => if operand >= @tables.size { fail :unknown_table(address) }
+        :unused | :number => {}
+      }
+    }
+  }
+
+  for index, targets in @tables {
+    if targets.is_empty() or not targets.all(target => @starts_routine(target)) {
+      fail :bad_table(index)
+    }
+  }
+
+  if not @starts_routine(@entry) { fail :bad_entry }
+}
+
+fn Image.starts_routine(self, address: Int) -> Bool {
+  @find_routine(address) is some(index) and @routines[index].start == address
+}
+
+// Returns the index of the routine that contains the address.
+pub fn Image.find_routine(self, address: Int) -> Size? {
+  index = @routines.partition_point(routine => routine.end() <= address)
+  if index < @routines.size and @routines[index].contains(address) { index } else { none }
+}

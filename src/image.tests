@@ -1,0 +1,72 @@
+const ret = Instruction { opcode: :ret }
+
+fn with_operand(opcode: isa.Opcode, operand: u16) -> Instruction { Instruction { opcode, operand } }
+
+// Has `first` as the first of main's two instructions, then a gap, and then a routine at 3.
+fn sample(first: Instruction, tables: List<List<Address>> = [], entry: Address = 0) -> Image {
+  routines = [Routine { name: "main", start: 0, size: 2 }, Routine { name: "f", start: 3, size: 2 }]
+  Image.new([first, ret, isa.pad, ret, ret], routines, tables, entry)
+}
+
+// Four returns, divided into these routines.
+fn divided(routines: [(Str, Address, Length)]) -> Image {
+  listed = routines.map(((name, start, size)) => Routine { name, start, size })
+  Image.new([ret, ret, ret, ret], listed, [], 0)
+}
+
+test "an address is found in its routine, and a gap is in none" {
+  image = sample(ret)
+  found: List<Size?> = [0, 0, none, 1, 1, none]
+  for address, expected in found { expect image.find_routine(address) == expected }
+}
+
+test "a jump stays in its routine" {
+  opcode = each(isa.Opcode.jump, :jump_if_zero, :jump_if_nonzero)
+  _ = sample(with_operand(opcode, 1))
+  expect sample(with_operand(opcode, each(2, 3, 9))) fails :jump_leaves_routine(0)
+}
+
+test "a call, a table and the entry point lead to the start of a routine" {
+  _ = sample(with_operand(:call, 3), [[0, 3]], 3)
+  wrong: u16 = each(1, 2, 4, 5)
+  expect sample(with_operand(:call, wrong)) fails :call_misses_routine(0)
+  expect sample(ret, [[0], [3, wrong]]) fails :bad_table(1)
+  expect sample(ret, entry: wrong) fails :bad_entry
+}
+
+test "a dispatch needs a table with something in it" {
+  _ = sample(with_operand(:dispatch, 0), [[3]])
+  expect sample(with_operand(:dispatch, 1), [[3]]) fails :unknown_table(0)
+  expect sample(with_operand(:dispatch, 0), [[]]) fails :bad_table(0)
+}
+
+test "routines are in order, apart, and cover all of the code" {
+  _ = divided([("a", 0, 1), ("_b2", 1, 3)])
+  expect divided([("a", 0, 2), ("b", 1, 3)]) fails :misplaced_routine("b")
+  expect divided([("a", 0, 5)]) fails :misplaced_routine("a")
+  expect divided([("a", 0, 1), ("b", 2, 2)]) fails :code_outside_routine(1)
+  expect divided([("a", 0, 3)]) fails :code_outside_routine(3)
+  expect sample(isa.pad) fails :padding_inside_routine(0)
+  expect Image.new([], [], [], 0) fails :bad_entry
+}
+
+test "names are plain and distinct" {
+  expect divided([(each("", "1a", "a b", "é", "a\n"), 0, 4)]) fails :bad_name(0)
+  expect divided([("a", 0, 1), ("a", 1, 3)]) fails :repeated_name("a")
+}
+
+test "a routine can't run on into the next" {
+  last = with_operand(each(isa.Opcode.nop, :call, :jump_if_zero), 0)
+  expect Image.new(
+    [last],
+    [Routine { name: "a", start: 0, size: 1 }],
+    [],
+    0,
+  ) fails :open_ended_routine("a")
+}
+
+test "the code can fill memory, and no more" {
+  routines = [Routine { name: "a", start: 0, size: memory_words }]
+  _ = Image.new(List.filled(memory_words, ret), routines, [], 0)
+  expect Image.new(List.filled(memory_words + 1, ret), routines, [], 0) fails :too_large
+}
