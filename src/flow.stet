@@ -1,0 +1,174 @@
+// The control flow of a whole program, as a graph.
+//
+// A procedure is a routine or a dispatch table, which acts as a routine that fetches nothing and
+// calls one of its entries. Routines keep their indexes, and the tables are numbered after them.
+import graph { Graph }
+import ./image { Image, Length, Routine }
+import ./isa { Address }
+
+// A run of instructions that's only entered at its first, and lies in one cache line. So only the
+// first can miss.
+pub data Run { start: Address, size: Length }
+
+// A node fetches its run, and then calls its callee.
+pub data Node { procedure: Size, run: Run? = none, callee: Size? = none }
+
+// A procedure's nodes are `entry..=exit`. The exit does nothing, and every return leads to it.
+pub data Procedure { entry: Size, exit: Size }
+
+pub data Flow {
+  nodes: List<Node>,  // Apart from recursion, a callee's nodes come before its callers'.
+  procedures: List<Procedure>,
+  main: Size,
+  is_reached: List<Bool>,        // By node.
+  edges: Graph,                  // The steps that can be taken within a procedure.
+  call_sites: List<List<Size>>,  // By procedure: the reached nodes that call it.
+}
+
+pub fn Flow.new(program: Image, line_words: Length) -> Flow {
+  calls = call_graph(program)
+  var draft = Draft { procedures: List.filled(calls.node_count, Procedure { entry: 0, exit: 0 }) }
+  for procedure in calls.strongly_connected_components().order {
+    entry = draft.nodes.size
+    if procedure < program.routines.size {
+      draft.add_routine(program, procedure, line_words)
+    } else {
+      draft.add_table(program, procedure)
+    }
+
+    draft.procedures[procedure] = Procedure { entry, exit: draft.nodes.size }
+    draft.add(Node { procedure }, [])
+  }
+
+  main = routine_at(program, program.entry)
+  is_reached = draft.reached_from(main)
+  var call_sites = List.filled(calls.node_count, List<Size>())
+  for index, node in draft.nodes {
+    if is_reached[index] and node.callee is some(callee) { call_sites[callee].push(index) }
+  }
+
+  edges = draft.edges.filter_edges((from, _) => {
+    is_reached[from] and draft.completes(from, is_reached)
+  })
+
+  Flow { nodes: draft.nodes, procedures: draft.procedures, main, is_reached, edges, call_sites }
+}
+
+fn routine_at(program: Image, address: Address) -> Size {
+  program.find_routine(address) else panic("an Image's references lead to routines")
+}
+
+fn callee_of(program: Image, address: Address) -> Size? {
+  instruction = program.code[address]
+  match instruction.opcode.operand {
+    :routine => routine_at(program, instruction.operand)
+    :dispatch_table => program.routines.size + instruction.operand
+    :unused | :number | :label => none
+  }
+}
+
+fn call_graph(program: Image) -> Graph {
+  var calls = Graph.of(program.routines, (edges, routine) => {
+    for address in routine.start..routine.end() {
+      if callee_of(program, address) is some(callee) { edges.add(callee) }
+    }
+  })
+
+  for targets in program.tables {
+    for target in targets { calls.add(routine_at(program, target)) }
+    calls.end_node()
+  }
+
+  calls
+}
+
+fn split_into_runs(program: Image, routine: Routine, line_words: Length) -> List<Run> {
+  // By offset in the routine, with one more for its end.
+  var is_boundary = List.filled_by(routine.size + 1, at => (routine.start + at) % line_words == 0)
+  for at, instruction in program.code[routine.start..routine.end()] {
+    opcode = instruction.opcode
+    if opcode.operand is :label { is_boundary[instruction.operand - routine.start] = true }
+    if not opcode.continues or opcode.operand is :label | :routine | :dispatch_table {
+      is_boundary[at + 1] = true
+    }
+  }
+
+  var runs = List<Run>(), first = 0
+  for at in 1..=routine.size {
+    if not is_boundary[at] { continue }
+    runs.push(Run { start: routine.start + first, size: at - first })
+    first = at
+  }
+
+  runs
+}
+
+// The graph before it's known which nodes can be reached, and which calls return.
+type Draft { procedures: List<Procedure>, nodes: List<Node> = [], edges: Graph = Graph.new() }
+
+fn Draft.add(edit self, node: Node, successors: [Int]) {
+  @nodes.push(node)
+  @edges.add_all(successors)
+  @edges.end_node()
+}
+
+fn Draft.add_routine(edit self, program: Image, procedure: Size, line_words: Length) {
+  runs = split_into_runs(program, program.routines[procedure], line_words)
+  entry = @nodes.size
+  for index, run in runs {
+    last = run.start + run.size - 1
+    instruction = program.code[last]
+
+    var successors = List<Int>()
+    if instruction.opcode.continues { successors.push(entry + index + 1) }
+    if instruction.opcode is :ret { successors.push(entry + runs.size) }
+    if instruction.opcode.operand is :label {
+      successors.push(entry + runs.partition_point(each => each.start < instruction.operand))
+    }
+
+    @add(Node { procedure, run, callee: callee_of(program, last) }, successors)
+  }
+}
+
+fn Draft.add_table(edit self, program: Image, procedure: Size) {
+  targets = Set.of(program.tables[procedure - program.routines.size])
+  first_call = @nodes.size + 1
+  @add(Node { procedure }, List.filled_by(targets.size, index => first_call + index))
+  for target in targets {
+    @add(Node { procedure, callee: routine_at(program, target) }, [first_call + targets.size])
+  }
+}
+
+// Whether control can go on past the node, which it can't if that calls something that never
+// returns.
+fn Draft.completes(self, node: Size, is_reached: [Bool]) -> Bool {
+  if @nodes[node].callee is some(callee) { is_reached[@procedures[callee].exit] } else { true }
+}
+
+fn Draft.reached_from(self, main: Size) -> List<Bool> {
+  var is_reached = List.filled(@nodes.size, false)
+  var waiting = List.filled(@procedures.size, List<Size>())  // Calls not yet seen to return.
+  var pending: List<Size> = [@procedures[main].entry]
+  while pending.pop() is some(index) {
+    if is_reached[index] { continue }
+    is_reached[index] = true
+    node = @nodes[index]
+
+    if node.callee is some(callee) {
+      pending.push(@procedures[callee].entry)
+      if not @completes(index, is_reached) {
+        waiting[callee].push(index)
+        continue
+      }
+    }
+
+    for next in @edges.successors(index) { pending.push(next) }
+    if index == @procedures[node.procedure].exit {
+      for call in waiting[node.procedure] {
+        for next in @edges.successors(call) { pending.push(next) }
+      }
+    }
+  }
+
+  is_reached
+}
