@@ -1,5 +1,7 @@
-import ./helpers { assembled }
-import ./image { Length }
+import random
+import ./helpers { assembled, random_program, random_shape }
+import ./image { Image, Length }
+import ./model
 
 // One letter for each address: H is a certain hit, M a certain miss, and a dot is never fetched.
 fn letters(source: Str, slots: Length, line_words: Length) -> Text {
@@ -59,4 +61,72 @@ test "what must and may be cached" {
   expect residents_at(flow, shape, 2) == copy either[..]
   expect residents_at(flow, shape, 3) == either[..] + [Resident { line: 1, is_certain: true }]
   expect residents_at(flow, shape, 5) is none
+}
+
+// Where the model tried every path, the two have to agree exactly. Otherwise, none of the paths
+// that it did try may contradict a verdict.
+fn expect_model_verdicts(program: Image, shape: Shape, deepest: Size) {
+  found = model.explore(program, shape.slots, shape.line_words, deepest)
+  for address, verdict in classify(Flow.new(program, shape.line_words), shape, program.code.size) {
+    line = address / shape.line_words
+    contents = found.contents[line % shape.slots][address]
+    seen = (contents.has(line), contents.any(content => content != line))
+    allowed = match verdict {
+      :hit => (true, false)
+      :miss => (false, true)
+      :unknown => (true, true)
+      :unreached => (false, false)
+    }
+
+    expect (allowed.0 or not seen.0) and (allowed.1 or not seen.1)
+    if found.is_complete { expect seen == allowed }
+  }
+}
+
+test "verdicts are exactly those that trying every path gives" (seed: u64) {
+  set_time_limit(120s)
+  var rng = random.new(seed)
+  program = random_program(edit rng, 5, 12, false)
+  expect_model_verdicts(program, random_shape(edit rng), 5)
+}
+
+test "verdicts hold on every path through recursion, up to four calls deep" (seed: u64) {
+  set_time_limit(120s)
+  var rng = random.new(seed)
+  program = random_program(edit rng, 3, 7, true)
+  expect_model_verdicts(program, random_shape(edit rng), 4)
+}
+
+test "verdicts are exact for programs that take several batches" {
+  set_time_limit(120s)
+  var rng = random.new(7), tried = 0
+  while tried < 12 {
+    program = random_program(edit rng, 3, 100, false)
+    shape = Shape { slots: [1, 2, 40, 70][tried % 4], line_words: 1 }
+    if batch.accesses_of(Flow.new(program, 1), shape).size <= 128 { continue }
+    expect_model_verdicts(program, shape, 3)
+    tried += 1
+  }
+}
+
+test "what must and may be cached is exactly what trying every path gives" (seed: u64) {
+  set_time_limit(120s)
+  var rng = random.new(seed)
+  program = random_program(edit rng, 4, 10, false)
+  shape = random_shape(edit rng)
+  flow = Flow.new(program, shape.line_words)
+  found = model.explore(program, shape.slots, shape.line_words, 4)
+
+  for address in 0..program.code.size {
+    var expected = List<Resident>()
+    for by_address in found.contents {
+      contents = by_address[address]
+      for line in contents.filter_map(content => content).sorted() {
+        expected.push(Resident { line, is_certain: contents.size == 1 })
+      }
+    }
+
+    is_reached = not found.contents[0][address].is_empty()
+    expect residents_at(flow, shape, address) == if is_reached { some(expected) } else { none }
+  }
 }
