@@ -40,7 +40,7 @@ pub fn Flow.new(program: Image, line_words: Length) -> Flow {
     draft.add(Node { procedure }, [])
   }
 
-  main = routine_at(program, program.entry)
+  main = program.routine_at(program.entry)
   is_reached = draft.reached_from(main)
   var call_sites = List.filled(calls.node_count, List<Size>())
   for index, node in draft.nodes {
@@ -54,14 +54,10 @@ pub fn Flow.new(program: Image, line_words: Length) -> Flow {
   Flow { nodes: draft.nodes, procedures: draft.procedures, main, is_reached, edges, call_sites }
 }
 
-fn routine_at(program: Image, address: Address) -> Size {
-  program.find_routine(address) else panic("an Image's references lead to routines")
-}
-
 fn callee_of(program: Image, address: Address) -> Size? {
   instruction = program.code[address]
   match instruction.opcode.operand {
-    :routine => routine_at(program, instruction.operand)
+    :routine => program.routine_at(instruction.operand)
     :dispatch_table => program.routines.size + instruction.operand
     :unused | :number | :label => none
   }
@@ -75,7 +71,7 @@ fn call_graph(program: Image) -> Graph {
   })
 
   for targets in program.tables {
-    for target in targets { calls.add(routine_at(program, target)) }
+    for target in targets { calls.add(program.routine_at(target)) }
     calls.end_node()
   }
 
@@ -135,7 +131,7 @@ fn Draft.add_table(edit self, program: Image, procedure: Size) {
   first_call = @nodes.size + 1
   @add(Node { procedure }, List.filled_by(targets.size, index => first_call + index))
   for target in targets {
-    @add(Node { procedure, callee: routine_at(program, target) }, [first_call + targets.size])
+    @add(Node { procedure, callee: program.routine_at(target) }, [first_call + targets.size])
   }
 }
 

@@ -23,7 +23,9 @@ pub fn random_program(edit rng: Rng, count: Size, longest: Size, is_recursive: B
   assembled(routines.join("|"))
 }
 
-fn routine_name(index: Int) -> Text { if index == 0 { "main" } else { "r{index}" } }
+fn routine_name(index: Int) -> Text {
+  if index == 0 { "main" } else { "r{index}" }
+}
 
 fn random_routine(edit rng: Rng, index: Int, callees: [Text], longest: Size) -> Text {
   size = rng.between(1, longest)

@@ -137,3 +137,21 @@ pub fn Image.find_routine(self, address: Int) -> Size? {
   index = @routines.partition_point(routine => routine.end() <= address)
   if index < @routines.size and @routines[index].contains(address) { index } else { none }
 }
+
+// The same, for the address of an instruction or the target of a reference.
+pub fn Image.routine_at(self, address: Address) -> Size {
+  @find_routine(address) else panic("an Image's instructions and targets are in routines")
+}
+
+pub fn Image.find_named(self, name: Str) -> Size? {
+  @routines.find_where(routine => routine.name == name)
+}
+
+// Returns the routines that have code in `start..end`.
+pub fn Image.routines_in(self, start: Int, end: Int) -> [Routine] {
+  rest = @routines[@routines.partition_point(routine => routine.end() <= start)..]
+  rest[..rest.partition_point(routine => routine.start < end)]
+}
+
+// How many words of memory are in no routine, up to the end of the code.
+pub fn Image.padding(self) -> Size { @code.count(instruction => instruction.opcode is :pad) }

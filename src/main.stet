@@ -3,27 +3,59 @@ import cli
 import io
 import system
 import ./assembler
+import ./batch { Shape }
+import ./cache
+import ./flow { Flow }
 import ./image { Image }
 import ./image_file
+import ./isa { Address, memory_words, word_bytes }
+import ./report
 
 // Predicts instruction cache misses in a Lark image.
 data Options { command: Command }
 
 type Command =
-  | assemble(source: cli.File, Output)  // turn assembly into an image
+  | assemble(source: cli.File, Output)          // turn assembly into an image
+  | analyze(image: cli.File, Cache, Analyze)    // classify each fetch
+  | state(image: cli.File, place: Text, Cache)  // show what must and may be cached at a place
 
 data Output {
   out: cli.File,  // where to write the image
 }
 
+data Cache {
+  slots: Slots,         // how many lines the cache holds
+  line_size: LineSize,  // how many bytes a line holds
+}
+
+data Analyze {
+  listing: Bool,  // show every instruction, and not just each routine's totals
+}
+
+type Slots = Int where 1 <= it <= memory_words, "must be from 1 to 65536"
+
+type LineSize = Int
+  where 1 <= it <= memory_words * word_bytes and it % word_bytes == 0,
+    "must be a multiple of 4, from 4 to 262144"
+
 Options is cli.Cli { command as "COMMAND" }
 Output is cli.Cli { out as "-o --out FILE" }
+Cache is cli.Cli { slots as "--slots N", line_size as "--line-size BYTES" }
+Analyze is cli.Cli
+
+fn Cache.shape(self) -> Shape { Shape { slots: @slots, line_words: @line_size / word_bytes } }
 
 // The input, or what was asked about it, makes no sense. The exit code is 1.
 data Refusal { message: Text }
 
 fn check_distinct(input: Path, output: Path) {
   if io.is_same_file(input, output) { fail Refusal { message: "--out is the input file" } }
+}
+
+fn load_image(file: cli.File) -> Image {
+  image_file.decode(io.read(file.path())) catch image_file.Damage(damage) {
+    fail Refusal { message: "{file.text()}: {damage}" }
+  }
 }
 
 fn save_image(path: Path, program: Image) {
@@ -39,9 +71,44 @@ fn assemble(source: cli.File, out: Path) {
   save_image(out, program)
 }
 
+fn analyze(program: Image, shape: Shape, options: Analyze) -> Text {
+  verdicts = cache.classify(Flow.new(program, shape.line_words), shape, program.code.size)
+  if options.listing {
+    report.listing(program, shape, verdicts)
+  } else {
+    report.verdict_table(program, verdicts)
+  }
+}
+
+// A place is an address or a routine's name, with an optional offset, as in 0x40 or crc+12.
+fn parse_place(program: Image, place: Str) -> Address? {
+  (base, offset) = place.cut('+')
+  start = if program.find_named(base) is some(index) {
+    program.routines[index].start * word_bytes
+  } else {
+    try assembler.parse_number(base)
+  }
+
+  bytes = try start.checked_add(try assembler.parse_number(offset else "0"))
+  if bytes % word_bytes != 0 or program.find_routine(bytes / word_bytes) is none { return none }
+  bytes / word_bytes
+}
+
+fn state(program: Image, shape: Shape, place: Str) -> Text {
+  address = parse_place(program, place)
+    else fail Refusal { message: "there's no instruction at {place}" }
+
+  residents = cache.residents_at(Flow.new(program, shape.line_words), shape, address)
+  report.state(program, shape, address, residents)
+}
+
+fn print(text: Str) { io.with_stdout(add => add(text)) }
+
 fn run(command: Command) {
   match command {
     :assemble(source, output) => assemble(source, output.out.path())
+    :analyze(file, geometry, options) => print(analyze(load_image(file), geometry.shape(), options))
+    :state(file, place, geometry) => print(state(load_image(file), geometry.shape(), place))
   }
 }
 

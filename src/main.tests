@@ -52,3 +52,68 @@ test "assemble writes nothing after a mistake, and never over its source" with s
       == CommandResult { exit_code: 2, stderr: "icache: \"x\": no such file or folder\n" }
   })
 }
+
+// The result of a run that succeeds, and prints these lines.
+fn printed(lines: Str) -> CommandResult { CommandResult { stdout: "{lines}\n" } }
+
+const shape = "--slots 4 --line-size 8"
+
+test "analyze counts each routine's verdicts" with scenarios {
+  with_tool(() => {
+    expect run_command("analyze a.img {shape}") == printed("""
+      routine  address  certain hit  certain miss  unknown  never fetched
+      main     0x00000            2             0        2              0
+      decode   0x00010            1             1        0              0
+      unused   0x00018            0             0        0              6
+      check    0x00030            1             1        0              0
+      total                       4             2        2              6
+      """)
+  })
+}
+
+test "analyze lists each instruction" with scenarios {
+  with_tool(() => {
+    expect run_command("analyze a.img {shape} --listing").stdout.starts_with("""
+      address  place      slot  instruction   fetch
+      0x00000  main          0  call decode   unknown
+      0x00004  main+4        0  call check    certain hit
+      0x00008  main+8        1  jnz r1, main  unknown
+      0x0000c  main+12       1  halt          certain hit
+      0x00010  decode        2  in r1, 0      certain miss
+      0x00014  decode+4      2  ret           certain hit
+      0x00018  unused        3  nop           never fetched
+      """)
+  })
+}
+
+test "state shows what must and may be cached" with scenarios {
+  with_tool(() => {
+    expect run_command("state a.img {each("decode", "main+16", "0x10")} {shape}") == printed("""
+      Before the fetch of 0x00010 (decode):
+      slot  cached  line     routines
+         0  must    0x00000  main
+         1  may     0x00008  main
+         2  may     0x00030  check
+      """)
+  })
+}
+
+test "state at a place that's never fetched, or isn't an instruction" with scenarios {
+  with_tool(() => {
+    expect run_command("state a.img unused {shape}")
+      == printed("0x00018 (unused) is never fetched.")
+    for place in ["nowhere", "2", "check+8", "main+", "main+4+4", "check+9223372036854775807"] {
+      expect run_command("state a.img {place} {shape}")
+        == refused("there's no instruction at {place}")
+    }
+  })
+}
+
+test "a damaged image or an impossible cache is refused" with scenarios {
+  with_tool(() => {
+    expect run_command("analyze a.s {shape}") == refused("a.s: it isn't a Lark image")
+    for wrong in ["--slots 0 --line-size 8", "--slots 4 --line-size 6", "--slots 4"] {
+      expect run_command("analyze a.img {wrong}").exit_code == 2
+    }
+  })
+}

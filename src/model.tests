@@ -7,7 +7,7 @@ pub type Content = Int?
 
 pub data Exploration {
   contents: List<List<Set<Content>>>,  // By slot and address: what can be there before the fetch.
-  is_complete: Bool,  // False if a path was given up at a call that was too deep.
+  is_complete: Bool,                   // False if a path was given up at a call that was too deep.
 }
 
 type State { address: Int, stack: List<Int>, content: Content }

@@ -14,9 +14,9 @@ pub type Solver {
   flow: read Flow,
   involved: List<Size>,
   is_involved: List<Bool>,  // By procedure.
-  at_entry: List<Effect>,  // By procedure: from reset to its entry.
-  within: List<Effect>,  // By node: from its procedure's entry to just before it.
-  fetches: List<Effect>,  // By node: its own fetch.
+  at_entry: List<Effect>,   // By procedure: from reset to its entry.
+  within: List<Effect>,     // By node: from its procedure's entry to just before it.
+  fetches: List<Effect>,    // By node: its own fetch.
   due: Worklist,
 }
 

@@ -1,0 +1,88 @@
+// The text that the commands print. Addresses and sizes are in bytes.
+import unicode
+import ./batch { Shape }
+import ./cache { Resident, Verdict }
+import ./image { Image }
+import ./isa { Address, address_text, word_bytes }
+
+// Names an address by its routine, as in `crc+12`.
+fn place_text(program: Image, address: Address) -> Text {
+  routine = program.routines[program.routine_at(address)]
+  offset = (address - routine.start) * word_bytes
+  if offset == 0 { routine.name } else { "{routine.name}+{offset}" }
+}
+
+fn instruction_text(program: Image, address: Address) -> Text {
+  instruction = program.code[address]
+  opcode = instruction.opcode
+  var operands = [instruction.a, instruction.b][..opcode.registers].map(number => "r{number}")
+  match opcode.operand {
+    :unused => {}
+    :number => operands.push("{instruction.operand}")
+    :label | :routine => operands.push(place_text(program, instruction.operand))
+    :dispatch_table => operands.push("table {instruction.operand}")
+  }
+
+  if operands.is_empty() { opcode.mnemonic } else { "{opcode.mnemonic} {operands.join(", ")}" }
+}
+
+// How many of each routine's instructions got each verdict.
+pub fn verdict_table(program: Image, verdicts: [Verdict]) -> Text {
+  var rows: List<List<Text>> = [["routine", "address"]]
+  rows[0].append(Verdict.all.map(verdict => copy verdict.label))
+  for routine in program.routines {
+    row: List<Text> = [routine.name, address_text(routine.start)]
+    rows.push(row + verdict_counts(verdicts[routine.start..routine.end()], 0))
+  }
+
+  totals: List<Text> = ["total", ""]
+  rows.push(totals + verdict_counts(verdicts, program.padding()))
+  unicode.format_table(rows, [:left, :left, :right, :right, :right, :right])
+}
+
+// Padding is never fetched, but isn't counted, since it isn't instructions.
+fn verdict_counts(verdicts: [Verdict], padding: Size) -> List<Text> {
+  Verdict.all.map(kind => {
+    count = verdicts.count(verdict => verdict == kind)
+    (if kind is :unreached { count - padding } else { count }).with_commas()
+  })
+}
+
+pub fn listing(program: Image, shape: Shape, verdicts: [Verdict]) -> Text {
+  var rows: List<List<Text>> = [["address", "place", "slot", "instruction", "fetch"]]
+  for routine in program.routines {
+    for address in routine.start..routine.end() {
+      rows.push([
+        address_text(address),
+        place_text(program, address),
+        "{shape.slot_of(shape.line_of(address))}",
+        instruction_text(program, address),
+        verdicts[address].label,
+      ])
+    }
+  }
+
+  unicode.format_table(rows, [:left, :left, :right])
+}
+
+// What must and may be cached before the fetch of an address, with a row for each line.
+pub fn state(program: Image, shape: Shape, address: Address, residents: List<Resident>?) -> Text {
+  subject = "{address_text(address)} ({place_text(program, address)})"
+  lines = residents else return "{subject} is never fetched.\n"
+  if lines.is_empty() {
+    return "Before the fetch of {subject}, the cache is empty.\n"
+  }
+
+  var rows: List<List<Text>> = [["slot", "cached", "line", "routines"]]
+  for resident in lines {
+    start = resident.line * shape.line_words
+    rows.push([
+      "{shape.slot_of(resident.line)}",
+      if resident.is_certain { "must" } else { "may" },
+      address_text(start),
+      program.routines_in(start, start + shape.line_words).map(each => each.name).join(", "),
+    ])
+  }
+
+  "Before the fetch of {subject}:\n" + unicode.format_table(rows, [:right])
+}
