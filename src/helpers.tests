@@ -46,3 +46,41 @@ fn random_routine(edit rng: Rng, index: Int, callees: [Text], longest: Size) -> 
 
   source + "|l{size}:|ret"
 }
+
+// A program that always ends, since it has no recursion and each loop runs at most ten times. Its
+// branches and dispatches go by its input, which should be zeros and ones.
+pub fn counted_program(edit rng: Rng) -> Image {
+  var routines = List.filled_by(4, index => {
+    body = counted_block(edit rng, index, 0, "l")
+    "routine {routine_name(index)}|{body}|out r0 {index}|ret"
+  })
+
+  rng.shuffle(edit routines)
+  assembled(routines.join("|"))
+}
+
+fn counted_block(edit rng: Rng, routine: Int, depth: Int, prefix: Str) -> Text {
+  var parts = List<Text>()
+  for index in 0..rng.between(1, 3) {
+    label = "{prefix}_{index}"
+    counter = "r{1 + routine * 2 + depth}"
+    callee = routine_name(rng.between(min(routine + 1, 3), 3))
+    parts.push(match rng.below(8) {
+      0 | 1 if depth < 2 => {
+        body = counted_block(edit rng, routine, depth + 1, label)
+        runs = [1, 2, 3, 10][rng.below(4)]
+        "set {counter} {runs}|{label}:|nop|{body}|subi {counter} 1|jnz {counter} {label}"
+      }
+      2 if depth < 2 => {
+        "in r0 0|jz r0 {label}|{counted_block(edit rng, routine, depth + 1, label)}|{label}:"
+      }
+      3..=5 if routine < 3 => "call {callee}"
+      6 if routine < 3 => "in r0 0|dispatch r0 t{routine}{label}|table t{routine}{label} {callee} r3"
+      else => "addi r0 1"
+    })
+  }
+
+  parts.join("|")
+}
+
+pub fn random_input(edit rng: Rng) -> List<u16> { List.filled_by(500, _ => u16(rng.below(2))) }

@@ -1,0 +1,54 @@
+// A Lark processor with a real cache, for tests. It uses none of the analyzer's code.
+import ./image { Image }
+
+// `missed` is the address of each fetch that missed, and `output` each port and value written.
+pub data Outcome { missed: List<Int> = [], output: List<(u16, u16)> = [] }
+
+// Runs a program until it halts. Every port reads from `input`, and reading past its end halts too.
+pub fn run(program: Image, slots: Size, line_words: Size, input: [u16] = []) -> Outcome {
+  var outcome = Outcome {}, cached = Map<Int, Int>(), unread = input
+  var registers = [u16(0); 16], memory = Map<u16, u16>(), stack = List<Int>()
+  var address: Int = program.entry
+  loop {
+    line = address / line_words
+    if cached.get(line % slots) != line { outcome.missed.push(address) }
+    cached[line % slots] = line
+
+    instruction = program.code[address]
+    (operand, b) = (instruction.operand, registers[instruction.b])
+    edit a = registers[instruction.a]
+    address += 1
+    match instruction.opcode {
+      :pad => panic("the program ran into padding")
+      :nop => {}
+      :halt => return outcome
+      :ret => address = stack.pop() else return outcome
+      :jump => address = operand
+      :jump_if_zero => if a == 0 { address = operand }
+      :jump_if_nonzero => if a != 0 { address = operand }
+      :call => stack.push(replace(edit address, operand))
+      :dispatch => {
+        target = program.tables[operand].get(a) else return outcome
+        stack.push(replace(edit address, target))
+      }
+      :set => a = operand
+      :add_number => a = a +% operand
+      :subtract_number => a = a -% operand
+      :shift_left => a = if operand < 16 { a <<% operand } else { 0 }
+      :shift_right => a = if operand < 16 { a >> operand } else { 0 }
+      :move => a = b
+      :add => a = a +% b
+      :subtract => a = a -% b
+      :bit_and => a &= b
+      :bit_or => a |= b
+      :bit_xor => a ^= b
+      :load => a = memory.get(b +% operand) else 0
+      :store => memory[b +% operand] = a
+      :input => {
+        a = unread.first() else return outcome
+        unread = unread[1..]
+      }
+      :output => outcome.output.push((operand, a))
+    }
+  }
+}

@@ -1,0 +1,84 @@
+// The weighted count of possible misses in one run of the critical path.
+//
+// A possible miss is a fetch on the path that isn't a certain hit, and it counts as often as it's
+// expected to run. There's one exception. If nothing in a loop or a routine can evict a line, then
+// all the fetches of the line there count once each time it's entered. Without that, a loop's first
+// pass would make its fetches count in full whatever the layout, and no move could help.
+import ./batch { Access, Batch }
+import ./cache
+import ./critical { CriticalPath }
+import ./effect { each_lane, lane_count }
+import ./flow { Flow }
+
+// `possible` is in the order of the accesses that it was taken from.
+pub data Misses { possible: List<Access>, by_line: Map<Size, Int>, total: Int }
+
+pub fn count(flow: Flow, path: CriticalPath, accesses: [Access]) -> Misses {
+  var can_miss = List.filled(flow.nodes.size, false)
+  cache.each_verdict(
+    flow,
+    accesses,
+    access => path.has(access.node),
+    (node, verdict) => { can_miss[node] = path.has(node) and verdict != :hit },
+  )
+
+  // A certain hit evicts nothing, so only these can be each other's rivals.
+  possible = accesses.filter(access => can_miss[access.node])
+  var by_line = Map<Size, Int>(), total = 0
+  var scopes = List.filled(path.scope_count, Usage {})
+  batch.each_batch(
+    possible,
+    _ => true,
+    lanes => {
+      find_usage(path, lanes, edit scopes)
+      by_lane = count_lanes(path, lanes, scopes)
+      for lane, line in lanes.lines {
+        by_line[line] = by_lane[lane]
+        total += by_lane[lane]
+      }
+    },
+  )
+
+  Misses { possible, by_line, total }
+}
+
+// The lines that may miss in a scope, and those whose slot another line may take there. Both
+// include the scopes that it enters.
+type Usage { missed: u64 = 0, contested: u64 = 0 }
+
+fn Usage.add(edit self, other: Usage) {
+  @missed |= other.missed
+  @contested |= other.contested
+}
+
+// The lines that miss at most once each time the scope is entered.
+fn Usage.settled(self) -> u64 { @missed & ~@contested }
+
+fn find_usage(path: CriticalPath, lanes: Batch, edit scopes: [Usage]) {
+  scopes.fill(Usage {})
+  for touch in lanes.touches {
+    scopes[path.scopes[touch.node]].add(Usage { missed: touch.own, contested: touch.rivals })
+  }
+
+  for link in path.links {
+    inner = scopes[link.inner]
+    scopes[link.outer].add(inner)
+  }
+}
+
+// Each line is charged at the outermost scopes where it's settled, and else at its own fetches.
+fn count_lanes(path: CriticalPath, lanes: Batch, scopes: [Usage]) -> [Int; lane_count] {
+  var counts = [0; lane_count]
+  each_lane(scopes[path.root_scope].settled(), lane => counts[lane] += 1)
+  for link in path.links {
+    charged = scopes[link.inner].settled() & scopes[link.outer].contested
+    each_lane(charged, lane => counts[lane] += link.times)
+  }
+
+  for touch in lanes.touches {
+    charged = touch.own & scopes[path.scopes[touch.node]].contested
+    each_lane(charged, lane => counts[lane] += path.weights[touch.node])
+  }
+
+  counts
+}

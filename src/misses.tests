@@ -1,0 +1,73 @@
+import random
+import ./batch { Shape }
+import ./emulator
+import ./helpers { assembled, counted_program, random_input, random_shape }
+import ./image { Image, Length }
+
+fn counted(program: Image, shape: Shape, root: Str = "main") -> Misses {
+  flow = Flow.new(program, shape.line_words)
+  path = CriticalPath.new(flow, program.find_named(root) else panic("no such routine"))
+  count(flow, path, batch.accesses_of(flow, shape))
+}
+
+// Each line's count, in order of address, with lines of four words.
+fn by_line(source: Str, slots: Length, root: Str = "main") -> List<Int> {
+  program = assembled(source)
+  misses = counted(program, Shape { slots, line_words: 4 }, root)
+  expect misses.total == misses.by_line.values().sum()
+  List.filled_by(program.code.size.ceil_div(4), line => misses.by_line.get(line) else 0)
+}
+
+fn leaf(name: Str) -> Text { "routine {name}|nop|nop|nop|ret" }
+
+test "a line that stays cached counts once, and rivals in a loop count on every pass" {
+  source = "routine main|top:|call f|call g|jz r0 top|halt|{leaf("f")}|{leaf("x")}|{leaf("g")}"
+  expect by_line(source, 4) == [1, 1, 0, 1]
+  expect by_line(source, 2) == [1, 10, 0, 10]
+}
+
+test "loops that follow each other aren't rivals" {
+  source = "routine main|a:|nop|nop|nop|jz r0 a|b:|nop|nop|jz r0 b|halt"
+  expect by_line(source, 1) == [1, 1]
+}
+
+test "an inner loop with no rival counts once for each pass of the outer loop" {
+  spin = "routine f|top:|nop|nop|jz r0 top|ret"
+  source = "routine main|top:|call f|call g|jz r0 top|halt|{spin}|{leaf("x")}|{leaf("g")}"
+  expect by_line(source, 2) == [1, 10, 0, 10]
+}
+
+test "a line that's certainly cached before the path begins doesn't count" {
+  expect by_line("routine main|call g|halt|routine g|nop|nop|ret", 4, "g") == [0, 1]
+}
+
+test "a fetch has one verdict, so it counts even if it only misses off the path" {
+  source = "routine main|call f|call g|nop|halt|{leaf("f")}|routine g|call f|nop|nop|ret"
+  expect by_line(source, 4, "g") == [0, 1, 1]
+}
+
+test "rivals off the path only cost the first fetch" {
+  spin = "routine f|top:|nop|nop|jz r0 top|ret"
+  source = "routine main|top:|call f|call g|jz r0 top|halt|{spin}|{leaf("x")}|{leaf("g")}"
+  expect by_line(source, 2, "f") == [0, 1, 0, 0]
+}
+
+test "no line really misses more than its count, if no loop runs more than ten times" (seed: u64) {
+  set_time_limit(120s)
+  var rng = random.new(seed)
+  program = counted_program(edit rng)
+  shape = random_shape(edit rng)
+  misses = counted(program, shape)
+
+  var real = Map<Int, Int>()
+  outcome = emulator.run(program, shape.slots, shape.line_words, random_input(edit rng))
+  for address in outcome.missed { real.increment(address / shape.line_words) }
+  for line, times in real { expect times <= (misses.by_line.get(line) else 0) }
+}
+
+test "the count is exact for a long loop that runs ten times" {
+  program = assembled("routine main|set r1 10|top:|{"nop|".repeat(197)}subi r1 1|jnz r1 top|halt")
+  slots = each(1, 3, 64, 150, 201)
+  expect counted(program, Shape { slots, line_words: 1 }).total
+    == emulator.run(program, slots, 1).missed.size
+}
