@@ -1,0 +1,71 @@
+// Finds the routines that evict each other on the critical path.
+import ./batch { Access }
+import ./effect { each_lane }
+import ./flow { Flow }
+import ./misses { Misses }
+import ./solver { Solver }
+
+// `first` and `second` are the indexes of routines, in order. They're the same if a routine evicts
+// itself. `weight` estimates the misses at stake, and is only for ranking.
+pub data Conflict {
+  first: Size,
+  second: Size,
+  first_evicts_second: Bool = false,
+  second_evicts_first: Bool = false,
+  weight: Int = 0,
+}
+
+// Returns the conflicts, heaviest first.
+//
+// A routine evicts a line if, on some path, it fetches another line into the slot while that one is
+// there. That only matters if the line is expected to miss more than once. Its victims are the
+// routines that may miss in the line.
+pub fn find(flow: Flow, misses: Misses, accesses: [Access]) -> List<Conflict> {
+  var line_of: List<Size?> = List.filled(flow.nodes.size, none)  // By node, if it may miss.
+  var victims = Map<Size, List<Size>>()
+  for access in misses.possible {
+    line_of[access.node] = access.line
+    if misses.by_line[access.line] > 1 {
+      victims.get_or_insert(access.line, []).push_unique(flow.nodes[access.node].procedure)
+    }
+  }
+
+  var tally = Tally {}, solver = Solver.new(flow)
+  batch.each_batch(
+    accesses,
+    access => victims.has(access.line),
+    lanes => {
+      solver.solve(lanes.touches)
+
+      // A routine can enter a line at several places, but each pair of lines should count once.
+      var evicted = Map<(Size, Size), u64>()
+      for touch in lanes.touches {
+        line = line_of[touch.node] else continue
+        evictor = flow.nodes[touch.node].procedure
+        evicted.get_or_insert((evictor, line), 0) |= solver.before(touch.node).loads & touch.rivals
+      }
+
+      for (evictor, line), lost in evicted {
+        each_lane(lost, lane => {
+          // Each eviction takes a miss of the one line, and can cost a repeated miss of the other.
+          weight = min(misses.by_line[line], misses.by_line[lanes.lines[lane]] - 1)
+          for victim in victims[lanes.lines[lane]] { tally.add(evictor, victim, weight) }
+        })
+      }
+    },
+  )
+
+  var conflicts = tally.by_pair.values()
+  conflicts.sort_by(conflict => (-conflict.weight, conflict.first, conflict.second))
+  conflicts
+}
+
+type Tally { by_pair: Map<(Size, Size), Conflict> = Map() }
+
+fn Tally.add(edit self, evictor: Size, victim: Size, weight: Int) {
+  (first, second) = (min(evictor, victim), max(evictor, victim))
+  edit conflict = @by_pair.get_or_insert((first, second), Conflict { first, second })
+  if evictor == first { conflict.first_evicts_second = true }
+  if evictor == second { conflict.second_evicts_first = true }
+  conflict.weight += weight
+}
