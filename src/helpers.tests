@@ -75,7 +75,8 @@ fn counted_block(edit rng: Rng, routine: Int, depth: Int, prefix: Str) -> Text {
         "in r0 0|jz r0 {label}|{counted_block(edit rng, routine, depth + 1, label)}|{label}:"
       }
       3..=5 if routine < 3 => "call {callee}"
-      6 if routine < 3 => "in r0 0|dispatch r0 t{routine}{label}|table t{routine}{label} {callee} r3"
+      6 if routine < 3 =>
+        "in r0 0|dispatch r0 t{routine}{label}|table t{routine}{label} {callee} r3"
       else => "addi r0 1"
     })
   }

@@ -10,14 +10,15 @@ import ./image { Image }
 import ./image_file
 import ./isa { Address, memory_words, word_bytes }
 import ./report
+import ./survey { NeverCalled, Question, Survey }
 
 // Predicts instruction cache misses in a Lark image.
 data Options { command: Command }
 
 type Command =
-  | assemble(source: cli.File, Output)          // turn assembly into an image
-  | analyze(image: cli.File, Cache, Analyze)    // classify each fetch
-  | state(image: cli.File, place: Text, Cache)  // show what must and may be cached at a place
+  | assemble(source: cli.File, Output)               // turn assembly into an image
+  | analyze(image: cli.File, Cache, Focus, Analyze)  // classify fetches, and name conflicts
+  | state(image: cli.File, place: Text, Cache)       // show what must and may be cached at a place
 
 data Output {
   out: cli.File,  // where to write the image
@@ -28,10 +29,16 @@ data Cache {
   line_size: LineSize,  // how many bytes a line holds
 }
 
+data Focus {
+  critical: Text?,  // the routine whose run is the critical path, if it isn't the entry point
+  top: Top = 10,    // how many conflicts to name
+}
+
 data Analyze {
   listing: Bool,  // show every instruction, and not just each routine's totals
 }
 
+type Top = Size where it >= 1, "must be at least 1"
 type Slots = Int where 1 <= it <= memory_words, "must be from 1 to 65536"
 
 type LineSize = Int
@@ -41,6 +48,7 @@ type LineSize = Int
 Options is cli.Cli { command as "COMMAND" }
 Output is cli.Cli { out as "-o --out FILE" }
 Cache is cli.Cli { slots as "--slots N", line_size as "--line-size BYTES" }
+Focus is cli.Cli { critical as "--critical ROUTINE", top as "--top N" }
 Analyze is cli.Cli
 
 fn Cache.shape(self) -> Shape { Shape { slots: @slots, line_words: @line_size / word_bytes } }
@@ -71,13 +79,31 @@ fn assemble(source: cli.File, out: Path) {
   save_image(out, program)
 }
 
-fn analyze(program: Image, shape: Shape, options: Analyze) -> Text {
-  verdicts = cache.classify(Flow.new(program, shape.line_words), shape, program.code.size)
-  if options.listing {
-    report.listing(program, shape, verdicts)
+fn question_for(program: Image, geometry: Cache, focus: Focus) -> Question {
+  critical = if focus.critical is some(name) {
+    program.find_named(name) else fail Refusal { message: "there's no routine named {name}" }
+  } else {
+    program.routine_at(program.entry)
+  }
+
+  Question { shape: geometry.shape(), critical }
+}
+
+fn analyze(program: Image, geometry: Cache, focus: Focus, options: Analyze) -> Text {
+  question = question_for(program, geometry, focus)
+  found = Survey.new(program, question)
+  verdicts = cache.classify(found.flow, question.shape, program.code.size)
+  fetches = if options.listing {
+    report.listing(program, question.shape, verdicts)
   } else {
     report.verdict_table(program, verdicts)
   }
+
+  [
+    fetches,
+    report.critical_path(program, question.critical, found.misses.total),
+    report.conflict_table(program, found.conflicts(), focus.top),
+  ].join("\n")
 }
 
 // A place is an address or a routine's name, with an optional offset, as in 0x40 or crc+12.
@@ -107,7 +133,9 @@ fn print(text: Str) { io.with_stdout(add => add(text)) }
 fn run(command: Command) {
   match command {
     :assemble(source, output) => assemble(source, output.out.path())
-    :analyze(file, geometry, options) => print(analyze(load_image(file), geometry.shape(), options))
+    :analyze(file, geometry, focus, options) => {
+      print(analyze(load_image(file), geometry, focus, options))
+    }
     :state(file, place, geometry) => print(state(load_image(file), geometry.shape(), place))
   }
 }
@@ -117,6 +145,7 @@ fn main() -> u8 {
   run(options.command) catch e {
     return match e {
       Refusal(refusal) => io.report(1, "icache: {system.unquoted_line(refusal.message)}")
+      NeverCalled(_) => io.report(1, "icache: the critical routine is never called")
       io.Error(error) => io.report(2, "icache: {error}")
     }
   }

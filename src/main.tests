@@ -58,7 +58,7 @@ fn printed(lines: Str) -> CommandResult { CommandResult { stdout: "{lines}\n" } 
 
 const shape = "--slots 4 --line-size 8"
 
-test "analyze counts each routine's verdicts" with scenarios {
+test "analyze counts each routine's verdicts, and names the conflicts" with scenarios {
   with_tool(() => {
     expect run_command("analyze a.img {shape}") == printed("""
       routine  address  certain hit  certain miss  unknown  never fetched
@@ -67,6 +67,12 @@ test "analyze counts each routine's verdicts" with scenarios {
       unused   0x00018            0             0        0              6
       check    0x00030            1             1        0              0
       total                       4             2        2              6
+
+      Critical path: main
+      Weighted possible misses: 22
+
+      weight  conflict
+          18  decode and check evict each other
       """)
   })
 }
@@ -115,5 +121,38 @@ test "a damaged image or an impossible cache is refused" with scenarios {
     for wrong in ["--slots 0 --line-size 8", "--slots 4 --line-size 6", "--slots 4"] {
       expect run_command("analyze a.img {wrong}").exit_code == 2
     }
+  })
+}
+
+test "the critical path is a routine that's called" with scenarios {
+  with_tool(() => {
+    expect run_command("analyze a.img {shape} --critical check").stdout.ends_with("""
+      Critical path: check
+      Weighted possible misses: 1
+
+      No routines evict each other on the critical path.
+
+      """)
+    expect run_command("analyze a.img {shape} --critical x")
+      == refused("there's no routine named x")
+    expect run_command("analyze a.img {shape} --critical unused")
+      == refused("the critical routine is never called")
+  })
+}
+
+test "only the heaviest conflicts are named" with scenarios {
+  with_tool(() => {
+    expect run_command("analyze a.img --slots 2 --line-size 8 --top 2").stdout.ends_with("""
+      weight  conflict
+          19  main and decode evict each other
+          19  main and check evict each other
+
+      """)
+    expect run_command("analyze a.img --slots 1 --line-size 8 --top 1").stdout.ends_with("""
+      weight  conflict
+          19  main and decode evict each other
+              and 2 more
+
+      """)
   })
 }

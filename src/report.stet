@@ -2,6 +2,7 @@
 import unicode
 import ./batch { Shape }
 import ./cache { Resident, Verdict }
+import ./conflicts { Conflict }
 import ./image { Image }
 import ./isa { Address, address_text, word_bytes }
 
@@ -85,4 +86,36 @@ pub fn state(program: Image, shape: Shape, address: Address, residents: List<Res
   }
 
   "Before the fetch of {subject}:\n" + unicode.format_table(rows, [:right])
+}
+
+pub fn critical_path(program: Image, critical: Size, misses: Int) -> Text {
+  "Critical path: {program.routines[critical].name}\n"
+    + "Weighted possible misses: {misses.with_commas()}\n"
+}
+
+// Names the `top` heaviest conflicts.
+pub fn conflict_table(program: Image, conflicts: [Conflict], top: Size) -> Text {
+  if conflicts.is_empty() {
+    return "No routines evict each other on the critical path.\n"
+  }
+
+  var rows: List<List<Text>> = [["weight", "conflict"]]
+  for conflict in conflicts.first_items(top) {
+    rows.push([conflict.weight.with_commas(), conflict_text(program, conflict)])
+  }
+
+  if conflicts.size > top {
+    rows.push(["", "and {(conflicts.size - top).with_commas()} more"])
+  }
+
+  unicode.format_table(rows, [:right])
+}
+
+fn conflict_text(program: Image, conflict: Conflict) -> Text {
+  first = program.routines[conflict.first].name
+  second = program.routines[conflict.second].name
+  if conflict.first == conflict.second { return "{first} evicts itself" }
+  if not conflict.second_evicts_first { return "{first} evicts {second}" }
+  if not conflict.first_evicts_second { return "{second} evicts {first}" }
+  "{first} and {second} evict each other"
 }
