@@ -155,3 +155,32 @@ pub fn Image.routines_in(self, start: Int, end: Int) -> [Routine] {
 
 // How many words of memory are in no routine, up to the end of the code.
 pub fn Image.padding(self) -> Size { @code.count(instruction => instruction.opcode is :pad) }
+
+// How many more words of padding would fit in memory.
+pub fn Image.spare_words(self) -> Int { memory_words - @code.size }
+
+// Where an address ends up when `words` of padding are inserted at `cut`.
+pub fn moved(address: Address, cut: Address, words: Size) -> Address {
+  if address >= cut { address + words } else { address }
+}
+
+// Inserts padding before a routine, which moves it and all the later ones, and makes every
+// reference follow its target.
+pub fn Image.with_gap(self, before: Size, words: Size) -> Image {
+  require before < @routines.size, words <= @spare_words()
+
+  cut = @routines[before].start
+  relocated = @code.map(instruction => {
+    if not instruction.has_target() { return instruction }
+    Instruction { ..instruction, operand: u16(moved(instruction.operand, cut, words)) }
+  })
+
+  Image {
+    code: relocated[..cut] + List.filled(words, isa.pad) + relocated[cut..],
+    routines: @routines.map(routine => {
+      Routine { ..routine, start: moved(routine.start, cut, words) }
+    }),
+    tables: @tables.map(targets => targets.map(target => moved(target, cut, words))),
+    entry: moved(@entry, cut, words),
+  }
+}

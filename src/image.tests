@@ -1,3 +1,8 @@
+import random
+import ./emulator
+import ./helpers { assembled, counted_program, random_input }
+import ./image_file
+
 const ret = Instruction { opcode: :ret }
 
 fn with_operand(opcode: isa.Opcode, operand: u16) -> Instruction { Instruction { opcode, operand } }
@@ -69,4 +74,35 @@ test "the code can fill memory, and no more" {
   routines = [Routine { name: "a", start: 0, size: memory_words }]
   _ = Image.new(List.filled(memory_words, ret), routines, [], 0)
   expect Image.new(List.filled(memory_words + 1, ret), routines, [], 0) fails :too_large
+}
+
+test "a gap moves every kind of reference, and no plain number" {
+  original =
+    assembled("table t f main|routine f|set r1 2|ret|routine main|top:|call f|call main|jump top")
+  padded = original.with_gap(1, 3)
+  expect padded.code.map(instruction => instruction.encode())
+    == [0x0910_0002, 0x0300_0000, 0, 0, 0, 0x0700_0000, 0x0700_0005, 0x0400_0005]
+  expect padded.routines.map(routine => routine.start) == [0, 5]
+  expect padded.tables[0] == [0, 5] and padded.entry == 5 and padded.padding() == 3
+}
+
+test "a gap can take the last routine to the end of memory" {
+  padded =
+    assembled("routine main|call f|halt|routine f|top:|jump top").with_gap(1, memory_words - 3)
+  expect padded.code[0].operand == 0xffff and padded.code[0xffff].operand == 0xffff
+  expect image_file.decode(image_file.encode(padded)) == padded
+}
+
+test "a padded program is valid, and does what the original did" (seed: u64, gaps: [u8; 3]) {
+  set_time_limit(120s)
+  var rng = random.new(seed)
+  original = counted_program(edit rng)
+  var padded = copy original
+  for words in gaps {
+    padded = padded.with_gap(rng.below(original.routines.size), words)
+  }
+
+  expect image_file.decode(image_file.encode(padded)) == padded
+  input = random_input(edit rng)
+  expect emulator.run(padded, 4, 4, input).output == emulator.run(original, 4, 4, input).output
 }
