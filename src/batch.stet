@@ -37,6 +37,15 @@ pub data Touch { node: Size, own: u64, rivals: u64 }
 // `lines` is by lane. `touches` has every fetch in any of their slots.
 pub data Batch { lines: List<Size> = [], touches: List<Touch> = [] }
 
+// Calls `visit` with each lane that's set.
+pub fn each_lane(lanes: u64, visit: fn(Size)) {
+  var left = lanes
+  while left != 0 {
+    visit(left.trailing_zeros())
+    left &= left - 1
+  }
+}
+
 // Visits batches that hold each line with a wanted access. The accesses have to be sorted.
 //
 // Lines are dealt out by slot, and not by address, so that most of a program has no effect on any

@@ -23,3 +23,9 @@ test "a slot's lines can span several batches" {
   )
   expect sizes == [(64, 70), (64, 140), (12, 70)]
 }
+
+test "each lane is visited once, lowest first" {
+  var lanes = List<Size>()
+  each_lane(0x8000_0000_0000_0005, lane => lanes.push(lane))
+  expect lanes == [0, 2, 63]
+}

@@ -1,6 +1,5 @@
 // Finds the routines that evict each other on the critical path.
-import ./batch { Access }
-import ./effect { each_lane }
+import ./batch { Access, each_lane }
 import ./flow { Flow }
 import ./misses { Misses }
 import ./solver { Solver }

@@ -44,15 +44,6 @@ pub fn Effect.union(self, other: Effect) -> Effect {
   }
 }
 
-// Calls `visit` with each lane that's set.
-pub fn each_lane(lanes: u64, visit: fn(Size)) {
-  var left = lanes
-  while left != 0 {
-    visit(left.trailing_zeros())
-    left &= left - 1
-  }
-}
-
 type Lane = Int where 0 <= it < lane_count
 
 spec fn has(lanes: u64, lane: Lane) -> Bool { (lanes >> lane) & 1 == 1 }

@@ -8,9 +8,3 @@ test "a line that's loaded on one path of two may be present, and may be absent"
   again = state.then(first)
   expect again.loads == 0b01 and again.evicts & 0b11 == 0b10
 }
-
-test "each lane is visited once, lowest first" {
-  var lanes = List<Size>()
-  each_lane(0x8000_0000_0000_0005, lane => lanes.push(lane))
-  expect lanes == [0, 2, 63]
-}

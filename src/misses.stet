@@ -4,10 +4,10 @@
 // expected to run. There's one exception. If nothing in a loop or a routine can evict a line, then
 // all the fetches of the line there count once each time it's entered. Without that, a loop's first
 // pass would make its fetches count in full whatever the layout, and no move could help.
-import ./batch { Access, Batch }
+import ./batch { Access, Batch, each_lane }
 import ./cache
 import ./critical { CriticalPath }
-import ./effect { each_lane, lane_count }
+import ./effect { lane_count }
 import ./flow { Flow }
 
 // `possible` is in the order of the accesses that it was taken from.
