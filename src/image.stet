@@ -1,5 +1,6 @@
 // A Lark program in memory. An Image can only be made here, so each one has been checked.
 import ./isa { Address, Instruction, address_text, memory_words }
+import ./relocation { is_same_program }
 
 // `size` is in words.
 pub data Routine { name: Text, start: Address, size: Length }
@@ -13,6 +14,16 @@ pub type Image {
   pub readonly routines: List<Routine>,      // In order of address.
   pub readonly tables: List<List<Address>>,  // The routines that each `dispatch` chooses among.
   pub readonly entry: Address,
+}
+  claim @code.size <= memory_words
+  claim are_apart(@routines, @code.size)
+
+// The routines are in order, don't overlap, and end by `end`.
+spec fn are_apart(routines: [Routine], end: Int) -> Bool {
+  every later in 0..routines.size {
+    routines[later].end() <= end
+      and every earlier in 0..later { routines[earlier].end() <= routines[later].start }
+  }
 }
 
 pub Image is Equal
@@ -57,9 +68,10 @@ pub fn Image.new(
   entry: Address,
 ) -> Image fails Flaw {
   if code.size > memory_words { fail :too_large }
+  check_names(routines)
+  check_order(routines, code.size)
   image = Image { code, routines, tables, entry }
-  image.check_names()
-  image.check_placement()
+  image.check_contents()
   image.check_references()
   image
 }
@@ -71,22 +83,30 @@ pub fn is_name(word: [u8]) -> Bool {
     and word.all(byte => byte.is_letter() or byte.is_digit() or byte == '_')
 }
 
-fn Image.check_names(self) fails Flaw {
+fn check_names(routines: [Routine]) fails Flaw {
   var names = Set<Text>()
-  for index, routine in @routines {
+  for index, routine in routines {
     if not is_name(routine.name) { fail :bad_name(index) }
     if names.has(routine.name) { fail :repeated_name(routine.name) }
     names.add(routine.name)
   }
 }
 
-fn Image.check_placement(self) fails Flaw {
+fn check_order(routines: [Routine], end: Size) fails Flaw {
+  claim if succeeds { are_apart(routines, end) }
+
+  var previous_end = 0
+  for index, routine in routines {
+    invariant previous_end <= end and are_apart(routines[..index], previous_end)
+
+    if routine.start < previous_end or routine.end() > end { fail :misplaced_routine(routine.name) }
+    previous_end = routine.end()
+  }
+}
+
+fn Image.check_contents(self) fails Flaw {
   var previous_end = 0
   for routine in @routines {
-    if routine.start < previous_end or routine.end() > @code.size {
-      fail :misplaced_routine(routine.name)
-    }
-
     @check_gap(previous_end, routine.start)
     for address in routine.start..routine.end() {
       if @code[address].opcode is :pad { fail :padding_inside_routine(address) }
@@ -168,6 +188,9 @@ pub fn moved(address: Address, cut: Address, words: Size) -> Address {
 // reference follow its target.
 pub fn Image.with_gap(self, before: Size, words: Size) -> Image {
   require before < @routines.size, words <= @spare_words()
+  claim is_same_program(self, result)
+  claim result.padding() == @padding() + words
+  claim result.code.size == @code.size + words
 
   cut = @routines[before].start
   relocated = @code.map(instruction => {
