@@ -27,7 +27,7 @@ pub data CriticalPath {
 pub fn CriticalPath.has(self, node: Size) -> Bool { @weights[node] > 0 }
 
 pub fn CriticalPath.new(flow: Flow, root: Size) -> CriticalPath {
-  require flow.is_reached[flow.procedures[root].entry]
+  require flow.reaches(root)
 
   calls = reached_calls(flow)
   groups = calls.strongly_connected_components()

@@ -54,6 +54,8 @@ pub fn Flow.new(program: Image, line_words: Length) -> Flow {
   Flow { nodes: draft.nodes, procedures: draft.procedures, main, is_reached, edges, call_sites }
 }
 
+pub fn Flow.reaches(self, procedure: Size) -> Bool { @is_reached[@procedures[procedure].entry] }
+
 fn callee_of(program: Image, address: Address) -> Size? {
   instruction = program.code[address]
   match instruction.opcode.operand {

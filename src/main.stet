@@ -10,7 +10,7 @@ import ./image { Image }
 import ./image_file
 import ./isa { Address, memory_words, word_bytes }
 import ./report
-import ./survey { NeverCalled, Question, Survey }
+import ./survey { Question, Survey }
 
 // Predicts instruction cache misses in a Lark image.
 data Options { command: Command }
@@ -86,7 +86,12 @@ fn question_for(program: Image, geometry: Cache, focus: Focus) -> Question {
     program.routine_at(program.entry)
   }
 
-  Question { shape: geometry.shape(), critical }
+  shape = geometry.shape()
+  if not Flow.new(program, shape.line_words).reaches(critical) {
+    fail Refusal { message: "the critical routine is never called" }
+  }
+
+  Question { shape, critical }
 }
 
 fn analyze(program: Image, geometry: Cache, focus: Focus, options: Analyze) -> Text {
@@ -145,7 +150,6 @@ fn main() -> u8 {
   run(options.command) catch e {
     return match e {
       Refusal(refusal) => io.report(1, "icache: {system.unquoted_line(refusal.message)}")
-      NeverCalled(_) => io.report(1, "icache: the critical routine is never called")
       io.Error(error) => io.report(2, "icache: {error}")
     }
   }

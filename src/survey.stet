@@ -11,13 +11,9 @@ pub data Question { shape: Shape, critical: Size }
 
 pub data Survey { flow: Flow, path: CriticalPath, accesses: List<Access>, misses: Misses }
 
-// The critical routine can't be reached from the entry point.
-pub data NeverCalled {}
-
-pub fn Survey.new(program: Image, question: Question) -> Survey fails NeverCalled {
+// The critical routine has to be one that can be reached from the entry point.
+pub fn Survey.new(program: Image, question: Question) -> Survey {
   flow = Flow.new(program, question.shape.line_words)
-  if not flow.is_reached[flow.procedures[question.critical].entry] { fail NeverCalled {} }
-
   path = CriticalPath.new(flow, question.critical)
   accesses = batch.accesses_of(flow, question.shape)
   counted = misses.count(flow, path, accesses)

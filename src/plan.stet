@@ -1,0 +1,76 @@
+// A padded layout, and the moves that led to it. A Plan can only be changed here, so its rules hold
+// however the moves are chosen.
+import ./image { Image }
+import ./relocation { is_same_program }
+import ./survey { Question, Survey }
+
+// A gap of `words` before a routine, and the weighted count of possible misses once it's there.
+pub data Move { routine: Size, words: Size, misses: Int }
+
+pub type Plan {
+  pub readonly original: Image,
+  pub readonly question: Question,
+  pub readonly allowance: Size,  // In words.
+  pub readonly image: Image,
+  pub readonly survey: Survey,  // Of `image`.
+  pub readonly moves: List<Move>,
+}
+  claim @image.padding() <= @allowance
+  claim is_same_program(@original, @image)
+  claim @survey.misses.total == weighted_misses(@image, @question)
+
+  // The user never gets a layout that's changed, and no better than the one they had.
+  claim if @moves.is_empty() {
+    @image == @original
+  } else {
+    weighted_misses(@image, @question) < weighted_misses(@original, @question)
+  }
+
+fn weighted_misses(program: Image, question: Question) -> Int {
+  Survey.new(program, question).misses.total
+}
+
+// The image's own gaps are already more than the allowance.
+pub data OverAllowance {}
+
+pub fn Plan.new(program: Image, question: Question, allowance: Size) -> Plan fails OverAllowance {
+  claim fails == (program.padding() > allowance)
+  claim if succeeds {
+    result.original == program and result.question == question and result.allowance == allowance
+  }
+
+  if program.padding() > allowance { fail OverAllowance {} }
+  found = Survey.new(program, question)
+  Plan { original: program, question, allowance, image: program, survey: found, moves: [] }
+}
+
+// How many more words of padding both the allowance and memory have room for.
+pub fn Plan.room(self) -> Size { min(@allowance - @image.padding(), @image.spare_words()) }
+
+// Puts a gap before a routine if there's room, and if that lowers the count. Returns whether it
+// did. The count is worked out afresh from the padded image, and not taken from whoever proposed
+// it.
+pub fn Plan.try_move(edit self, routine: Size, words: Size) -> Bool {
+  require routine < @image.routines.size
+  claim result
+    == (words <= (old self).room()
+      and weighted_misses((old @image).with_gap(routine, words), @question)
+        < weighted_misses(old @image, @question))
+  claim if result {
+    @image == (old @image).with_gap(routine, words)
+  } else {
+    identical(self, old self)
+  }
+
+  claim @original == old @original and @question == old @question and @allowance == old @allowance
+
+  if words > @room() { return false }
+  padded = @image.with_gap(routine, words)
+  found = Survey.new(padded, @question)
+  if found.misses.total >= @survey.misses.total { return false }
+
+  @moves.push(Move { routine, words, misses: found.misses.total })
+  @image = padded
+  @survey = found
+  true
+}

@@ -1,0 +1,46 @@
+import ./batch { Shape }
+import ./helpers { assembled }
+import ./isa
+
+// With 4 slots of 2 words, a and b share slot 2. One line of padding takes b to the free slot 3.
+fn rivals() -> Image {
+  assembled(
+    "routine main|top:|call a|call b|jnz r1 top|halt|routine a|nop|ret"
+      + "|routine unused|nop|nop|nop|nop|nop|ret|routine b|nop|ret"
+  )
+}
+
+const question = Question { shape: Shape { slots: 4, line_words: 2 }, critical: 0 }
+
+test "a move that lowers the count is kept" {
+  var plan = Plan.new(rivals(), question, 2)
+  expect plan.survey.misses.total == 22
+  expect plan.try_move(3, 2)
+  expect plan.moves == [Move { routine: 3, words: 2, misses: 4 }]
+  expect plan.image.routines[3].start == 14 and plan.room() == 0
+}
+
+test "a move that ties or does worse is dropped" {
+  var plan = Plan.new(rivals(), question, 100)
+  expect not plan.try_move(3, each(0, 1, 8))
+  expect plan.image == rivals() and plan.moves.is_empty()
+}
+
+test "a move is dropped if it's one word over the allowance" {
+  var plan = Plan.new(rivals(), question, 1)
+  expect not plan.try_move(3, 2)
+}
+
+test "a move is dropped if it would go past the end of memory" {
+  near_end = rivals().with_gap(0, isa.memory_words - 16)
+  var plan = Plan.new(near_end, question, 1 << 20)
+  expect plan.room() == 2
+  expect not plan.try_move(3, 10)
+  expect plan.try_move(3, 2)
+}
+
+test "the gaps that an image already has count against the allowance" {
+  padded = rivals().with_gap(0, 8)
+  expect Plan.new(padded, question, 7) fails OverAllowance {}
+  expect Plan.new(padded, question, 9).room() == 1
+}
