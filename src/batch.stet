@@ -13,9 +13,12 @@ pub fn Shape.slot_of(self, line: Size) -> Size { line % @slots }
 // A node's fetch from the cache.
 pub data Access { node: Size, line: Size, slot: Size }
 
-fn Access.sort_key(self) -> Int { @slot * isa.memory_words + @line }
+// Sorts by slot, and then by line.
+pub fn sort(edit accesses: [Access]) {
+  accesses.sort_by_int(access => access.slot * isa.memory_words + access.line)
+}
 
-// Returns the fetches that can be reached, sorted by slot and then by line.
+// Returns the fetches that can be reached, sorted.
 pub fn accesses_of(flow: Flow, shape: Shape) -> List<Access> {
   var accesses = List<Access>()
   for index, node in flow.nodes {
@@ -26,7 +29,7 @@ pub fn accesses_of(flow: Flow, shape: Shape) -> List<Access> {
     }
   }
 
-  accesses.sort_by_int(access => access.sort_key())
+  sort(edit accesses)
   accesses
 }
 

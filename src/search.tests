@@ -1,0 +1,77 @@
+import random
+import ./batch { Shape }
+import ./emulator
+import ./helpers { assembled, counted_program, random_input, random_program, random_shape }
+import ./image { Image }
+import ./survey { Question, Survey }
+
+fn plan_for(program: Image, shape: Shape, allowance: Size) -> Plan {
+  Plan.new(program, Question { shape, critical: program.routine_at(program.entry) }, allowance)
+}
+
+// A loop that calls routines of `size` words, which all start a multiple of `spacing` apart.
+fn stacked(count: Size, size: Size, spacing: Size) -> Image {
+  calls = List.filled_by(count, index => "call r{index}|").join("")
+  routines = List.filled_by(count, index => {
+    "|routine r{index}|{"nop|".repeat(size - 1)}ret"
+      + "|routine unused{index}|{"nop|".repeat(spacing - size - 1)}ret"
+  })
+
+  assembled("routine main|top:|{calls}jnz r1 top|halt{routines.join("")}")
+}
+
+test "routines that share their slots are all moved apart" {
+  var plan = plan_for(stacked(4, 2, 16), Shape { slots: 16, line_words: 1 }, 100)
+  expect plan.survey.conflicts().size == 4  // Each evicts the one that ran before it.
+  expect improve(edit plan, 100) == :no_move_helps
+  expect plan.survey.conflicts().is_empty() and plan.image.padding() == 6
+
+  // Each of the path's words misses once.
+  expect plan.survey.misses.total == 6 + 4 * 2
+}
+
+test "the smallest gap that works is found between the sizes that are weighed first" {
+  size = each(1, 37, 100)
+  var plan = plan_for(stacked(2, size, 300), Shape { slots: 300, line_words: 1 }, 1000)
+  expect improve(edit plan, 100) == :no_move_helps
+  expect plan.moves.map(move => move.words) == [size]
+}
+
+test "the search says why it stopped short" {
+  (program, shape) = (stacked(4, 2, 16), Shape { slots: 8, line_words: 2 })
+  var tight = plan_for(program, shape, 3)
+  expect improve(edit tight, 100) == :no_room and tight.image.padding() == 2
+
+  var hurried = plan_for(program, shape, 100)
+  expect improve(edit hurried, 1) == :out_of_tries and hurried.moves.size == 1
+}
+
+test "no gap helps a routine that evicts itself" {
+  program = assembled("routine main|top:|{"nop|".repeat(8)}jump top")
+  var plan = plan_for(program, Shape { slots: 4, line_words: 1 }, 100)
+  expect improve(edit plan, 100) == :no_move_helps and plan.moves.is_empty()
+}
+
+test "a gap is weighed as its image would be" (seed: u64, is_recursive: Bool) {
+  set_time_limit(120s)
+  var rng = random.new(seed)
+  (program, shape) = (random_program(edit rng, 4, 8, is_recursive), random_shape(edit rng))
+  (routine, lines) = (rng.below(4), rng.below(10))
+  plan = plan_for(program, shape, 0)
+  padded = program.with_gap(routine, lines * shape.line_words)
+  expect misses_with_gap(plan, routine, lines) == Survey.new(padded, plan.question).misses.total
+}
+
+test "each move lowers the count, and the result does what the original did" (seed: u64) {
+  set_time_limit(120s)
+  var rng = random.new(seed)
+  (program, shape, allowance) = (counted_program(edit rng), random_shape(edit rng), rng.below(24))
+  var plan = plan_for(program, shape, allowance)
+  var count = plan.survey.misses.total
+  _ = improve(edit plan, 20)
+
+  for move in plan.moves { expect move.misses < replace(edit count, move.misses) }
+  expect plan.image.code.size - program.code.size <= allowance
+  input = random_input(edit rng)
+  expect emulator.run(plan.image, 1, 1, input).output == emulator.run(program, 1, 1, input).output
+}
