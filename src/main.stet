@@ -9,16 +9,19 @@ import ./flow { Flow }
 import ./image { Image }
 import ./image_file
 import ./isa { Address, memory_words, word_bytes }
-import ./report
+import ./plan { OverAllowance, Plan }
+import ./report { Totals }
+import ./search
 import ./survey { Question, Survey }
 
-// Predicts instruction cache misses in a Lark image.
+// Predicts instruction cache misses in a Lark image, and pads it to have fewer.
 data Options { command: Command }
 
 type Command =
   | assemble(source: cli.File, Output)               // turn assembly into an image
   | analyze(image: cli.File, Cache, Focus, Analyze)  // classify fetches, and name conflicts
   | state(image: cli.File, place: Text, Cache)       // show what must and may be cached at a place
+  | pad(image: cli.File, Cache, Focus, Pad, Output)  // write a layout with fewer conflicts
 
 data Output {
   out: cli.File,  // where to write the image
@@ -31,14 +34,19 @@ data Cache {
 
 data Focus {
   critical: Text?,  // the routine whose run is the critical path, if it isn't the entry point
-  top: Top = 10,    // how many conflicts to name
+  top: Count = 10,  // how many conflicts to name
 }
 
 data Analyze {
   listing: Bool,  // show every instruction, and not just each routine's totals
 }
 
-type Top = Size where it >= 1, "must be at least 1"
+data Pad {
+  allowance: Size,     // how many bytes of padding the result may have in all
+  tries: Count = 200,  // how many places to try a gap at
+}
+
+type Count = Size where it >= 1, "must be at least 1"
 type Slots = Int where 1 <= it <= memory_words, "must be from 1 to 65536"
 
 type LineSize = Int
@@ -50,6 +58,7 @@ Output is cli.Cli { out as "-o --out FILE" }
 Cache is cli.Cli { slots as "--slots N", line_size as "--line-size BYTES" }
 Focus is cli.Cli { critical as "--critical ROUTINE", top as "--top N" }
 Analyze is cli.Cli
+Pad is cli.Cli { allowance as "--allowance BYTES", tries as "--tries N" }
 
 fn Cache.shape(self) -> Shape { Shape { slots: @slots, line_words: @line_size / word_bytes } }
 
@@ -67,7 +76,10 @@ fn load_image(file: cli.File) -> Image {
 }
 
 fn save_image(path: Path, program: Image) {
-  io.save_or_print(path, add => add(image_file.encode(program)))
+  bytes = image_file.encode(program)
+  read_back = image_file.decode(bytes) catch damage { panic("a new image is invalid: {damage}") }
+  if read_back != program { panic("a new image doesn't read back as it was written") }
+  io.save_or_print(path, add => add(bytes))
 }
 
 fn assemble(source: cli.File, out: Path) {
@@ -111,6 +123,27 @@ fn analyze(program: Image, geometry: Cache, focus: Focus, options: Analyze) -> T
   ].join("\n")
 }
 
+fn pad(file: cli.File, geometry: Cache, focus: Focus, options: Pad, out: Path) -> Text {
+  check_distinct(file.path(), out)
+  program = load_image(file)
+  question = question_for(program, geometry, focus)
+  var layout = Plan.new(program, question, options.allowance / word_bytes) catch OverAllowance(_) {
+    bytes = program.padding() * word_bytes
+    fail Refusal { message: "the image's {bytes} bytes of padding are already over the allowance" }
+  }
+
+  before = Totals.of(layout)
+  ending = search.improve(edit layout, options.tries)
+  save_image(out, layout.image)
+
+  after = Totals.of(layout)
+  [
+    report.moves(layout, ending),
+    report.comparison(before, after),
+    report.conflict_table(layout.image, after.conflicts, focus.top),
+  ].join("\n")
+}
+
 // A place is an address or a routine's name, with an optional offset, as in 0x40 or crc+12.
 fn parse_place(program: Image, place: Str) -> Address? {
   (base, offset) = place.cut('+')
@@ -142,6 +175,9 @@ fn run(command: Command) {
       print(analyze(load_image(file), geometry, focus, options))
     }
     :state(file, place, geometry) => print(state(load_image(file), geometry.shape(), place))
+    :pad(file, geometry, focus, options, output) => {
+      print(pad(file, geometry, focus, options, output.out.path()))
+    }
   }
 }
 

@@ -156,3 +156,60 @@ test "only the heaviest conflicts are named" with scenarios {
       """)
   })
 }
+
+test "pad writes a layout without the conflict" with scenarios {
+  with_tool(() => {
+    expect run_command("pad a.img -o b.img {shape} --allowance 64") == printed("""
+      gap  before  final address  misses left
+        8  check   0x00038                  4
+      No other gap that was tried helps.
+
+                                before  after
+      weighted possible misses      22      4
+      conflicts                      1      0
+      bytes of padding               0      8
+
+      No routines evict each other on the critical path.
+      """)
+    expect run_command("analyze b.img {shape} --listing").stdout
+      .contains("0x00038  check         3  out r1, 0     unknown")
+  })
+}
+
+test "pad writes the same image if the allowance is a byte short" with scenarios {
+  with_tool(() => {
+    expect run_command("pad a.img -o b.img {shape} --allowance 7") == printed("""
+      The layout is unchanged.
+      There's no room for another line of padding.
+
+                                before  after
+      weighted possible misses      22     22
+      conflicts                      1      1
+      bytes of padding               0      0
+
+      weight  conflict
+          18  decode and check evict each other
+      """)
+    expect read_file_bytes("b.img") == read_file_bytes("a.img")
+  })
+}
+
+test "pad refuses an image that's over the allowance, and never writes over its input"
+    with scenarios {
+  with_tool(() => {
+    expect run_command("pad a.img -o b.img {shape} --allowance 8").exit_code == 0
+    expect run_command("pad b.img -o c.img {shape} --allowance 7")
+      == refused("the image's 8 bytes of padding are already over the allowance")
+    expect read_file("c.img") is none
+    expect run_command("pad a.img -o a.img {shape} --allowance 8")
+      == refused("--out is the input file")
+    expect run_command("pad a.img -o c.img {shape} --allowance=-8").exit_code == 2
+  })
+}
+
+test "a crash never leaves half an image" with scenarios {
+  with_tool(() => {
+    write_file("b.img", "an earlier image")
+    scenarios.check_all_or_nothing("pad a.img -o b.img {shape} --allowance 8")
+  })
+}

@@ -5,6 +5,8 @@ import ./cache { Resident, Verdict }
 import ./conflicts { Conflict }
 import ./image { Image }
 import ./isa { Address, address_text, word_bytes }
+import ./plan { Plan }
+import ./search { Ending }
 
 // Names an address by its routine, as in `crc+12`.
 fn place_text(program: Image, address: Address) -> Text {
@@ -118,4 +120,51 @@ fn conflict_text(program: Image, conflict: Conflict) -> Text {
   if not conflict.second_evicts_first { return "{first} evicts {second}" }
   if not conflict.first_evicts_second { return "{second} evicts {first}" }
   "{first} and {second} evict each other"
+}
+
+// The moves in the order that they were kept, and why there were no more.
+pub fn moves(layout: Plan, ending: Ending) -> Text {
+  reason = match ending {
+    :no_move_helps => "No other gap that was tried helps.\n"
+    :no_room => "There's no room for another line of padding.\n"
+    :out_of_tries => "The search ran out of tries. It may find more with a larger --tries.\n"
+  }
+
+  if layout.moves.is_empty() { return "The layout is unchanged.\n" + reason }
+  var rows: List<List<Text>> = [["gap", "before", "final address", "misses left"]]
+  for move in layout.moves {
+    routine = layout.image.routines[move.routine]
+    rows.push([
+      (move.words * word_bytes).with_commas(),
+      routine.name,
+      address_text(routine.start),
+      move.misses.with_commas(),
+    ])
+  }
+
+  unicode.format_table(rows, [:right, :left, :left, :right]) + reason
+}
+
+// `padding` is in words, and `conflicts` is heaviest first.
+pub data Totals { padding: Size, misses: Int, conflicts: List<Conflict> }
+
+pub fn Totals.of(layout: Plan) -> Totals {
+  Totals {
+    padding: layout.image.padding(),
+    misses: layout.survey.misses.total,
+    conflicts: layout.survey.conflicts(),
+  }
+}
+
+pub fn comparison(before: Totals, after: Totals) -> Text {
+  var rows: List<List<Text>> = [["", "before", "after"]]
+  for (label, was, now) in [
+    ("weighted possible misses", before.misses, after.misses),
+    ("conflicts", Int(before.conflicts.size), Int(after.conflicts.size)),
+    ("bytes of padding", before.padding * word_bytes, after.padding * word_bytes),
+  ] {
+    rows.push([label, was.with_commas(), now.with_commas()])
+  }
+
+  unicode.format_table(rows, [:left, :right, :right])
 }
