@@ -46,7 +46,7 @@ data Pad {
   tries: Count = 200,  // how many places to try a gap at
 }
 
-type Count = Size where it >= 1, "must be at least 1"
+type Count = Int where it >= 1, "must be at least 1"
 type Slots = Int where 1 <= it <= memory_words, "must be from 1 to 65536"
 
 type LineSize = Int

@@ -4,6 +4,7 @@ import ./emulator
 import ./helpers { assembled, counted_program, random_input, random_program, random_shape }
 import ./image { Image }
 import ./survey { Question, Survey }
+import ./assembler
 
 fn plan_for(program: Image, shape: Shape, allowance: Size) -> Plan {
   Plan.new(program, Question { shape, critical: program.routine_at(program.entry) }, allowance)
@@ -74,4 +75,25 @@ test "each move lowers the count, and the result does what the original did" (se
   expect plan.image.code.size - program.code.size <= allowance
   input = random_input(edit rng)
   expect emulator.run(plan.image, 1, 1, input).output == emulator.run(program, 1, 1, input).output
+}
+
+const link_source: [u8] = embed "../examples/link.s"
+
+test "the padded radio link really does miss less" {
+  program = assembler.assemble(link_source.utf8_lossy())
+  critical = program.find_named("handle_frame") else panic("the example has a frame handler")
+  var plan = Plan.new(program, Question { shape: Shape { slots: 16, line_words: 4 }, critical }, 32)
+  _ = improve(edit plan, 100)
+
+  // The radio locks at once, and then delivers the same quote a hundred times.
+  var input: List<u16> = [1]
+  for _ in 0..100 { input.extend([1, 3, 7, 100, 101, 0x830c]) }
+  (before, after) = (emulator.run(program, 16, 4, input), emulator.run(plan.image, 16, 4, input))
+  expect before.output.count(((port, _)) => port == 3) == 300 and after.output == before.output
+
+  // Before, each word costs at least four misses. Afterwards, a frame has four in all. Those are
+  // lines that one run of the critical path evicts when it's done with them, which isn't a
+  // conflict.
+  expect before.missed.size >= 4 * 300
+  expect after.missed.size == 4 * 99 + Set.of(after.missed).size
 }

@@ -20,3 +20,28 @@ expect_text() {
 
 expect_exit 0 "$PROGRAM" --help
 expect_text out usage
+
+# The radio link example, from its source to a layout without its conflict.
+cache="--slots 16 --line-size 16 --critical handle_frame"
+expect_exit 0 "$PROGRAM" assemble "$(dirname "$0")/../examples/link.s" -o link.img
+expect_exit 0 "$PROGRAM" analyze link.img $cache
+expect_text out "Weighted possible misses: 56"
+expect_text out "descramble and checksum evict each other"
+
+expect_exit 0 "$PROGRAM" pad link.img $cache --allowance 128 -o padded.img
+expect_text out "48  checksum"
+expect_exit 0 "$PROGRAM" analyze padded.img $cache
+expect_text out "Weighted possible misses: 19"
+expect_text out "No routines evict each other"
+
+# Padding it again changes nothing.
+expect_exit 0 "$PROGRAM" pad padded.img $cache --allowance 128 -o again.img
+cmp padded.img again.img
+
+expect_exit 0 "$PROGRAM" state link.img checksum --slots 16 --line-size 16
+expect_text out "6  must    0x00060  descramble"
+
+head -c 100 link.img > cut.img
+expect_exit 1 "$PROGRAM" pad cut.img $cache --allowance 128 -o never.img
+test ! -e never.img
+expect_exit 2 "$PROGRAM" analyze missing.img $cache
