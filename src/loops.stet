@@ -19,6 +19,8 @@ pub fn Nest.depth_of(self, node: Size) -> Size {
 pub fn find(take edges: Graph, entries: [Int], deepest: Size) -> Nest {
   var nest = Nest { loops: [], innermost: List.filled(edges.node_count, none) }
   var is_header = List.filled(edges.node_count, false)
+
+  // allow(slow-guard): it checks the entries once, and the search visits them all anyway.
   order = edges.postorder(entries)
 
   for depth in 1..=deepest {

@@ -7,6 +7,7 @@
 import ./batch { Touch }
 import ./effect { Effect, no_paths, nothing }
 import ./flow { Flow }
+import ./worklist { Worklist }
 
 // A procedure is involved in a batch if it, or anything that it calls, has one of the touches. The
 // others have no effect, so they're skipped, and their nodes are left with `nothing`.
@@ -28,7 +29,7 @@ pub fn Solver.new(flow: Flow) -> Solver {
     at_entry: List.filled(flow.procedures.size, no_paths),
     within: List.filled(flow.nodes.size, nothing),
     fetches: List.filled(flow.nodes.size, nothing),
-    due: Worklist { words: List.filled(flow.nodes.size.ceil_div(64), u64(0)) },
+    due: Worklist.new(flow.nodes.size),
   }
 }
 
@@ -84,9 +85,16 @@ fn Solver.involve(edit self, index: Size) {
 }
 
 // A node is only due once some path reaches it, as `Effect.then` needs.
+//
+// Each sweep goes on to the end of its procedure before it follows a jump back. Then a node is
+// revisited once for the news from all such jumps, and not once for each.
 fn Solver.solve_within_procedures(edit self) {
-  while @due.take_lowest() is some(index) {
+  var sweep_start = 0, sweep_end = 0
+  while (@due.take_lowest_in(sweep_start, sweep_end) else @due.take_lowest()) is some(index) {
     node = @flow.nodes[index]
+    exit = @flow.procedures[node.procedure].exit
+    (sweep_start, sweep_end) = (index + 1, exit + 1)
+
     var after = @within[index].then(@fetches[index])
     if node.callee is some(callee) { after = after.then(@within[@flow.procedures[callee].exit]) }
 
@@ -95,7 +103,7 @@ fn Solver.solve_within_procedures(edit self) {
     }
 
     // In recursion, callers may already have used an earlier effect of this procedure.
-    if index == @flow.procedures[node.procedure].exit {
+    if index == exit {
       for site in @flow.call_sites[node.procedure] {
         if @within[site] != no_paths { @due.add(site) }
       }
@@ -124,26 +132,4 @@ fn Solver.solve_entries(edit self) {
 fn merge(edit known: Effect, found: Effect) -> Bool {
   merged = known.union(found)
   replace(edit known, merged) != merged
-}
-
-// A set of numbers. No word before `first` has a bit set.
-type Worklist { words: List<u64>, first: Size = 0 }
-
-fn Worklist.add(edit self, number: Size) {
-  @words[number / 64] |= u64(1) << (number % 64)
-  @first = min(@first, number / 64)
-}
-
-fn Worklist.take_lowest(edit self) -> Size? {
-  while @first < @words.size {
-    word = @words[@first]
-    if word != 0 {
-      @words[@first] = word & (word - 1)
-      return @first * 64 + word.trailing_zeros()
-    }
-
-    @first += 1
-  }
-
-  none
 }
