@@ -43,7 +43,7 @@ data Analyze {
 
 data Pad {
   allowance: Size,     // how many bytes of padding the result may have in all
-  tries: Count = 200,  // how many places to try a gap at
+  tries: Count = 100,  // how many places to try a gap at
 }
 
 type Count = Int where it >= 1, "must be at least 1"

@@ -162,7 +162,7 @@ test "pad writes a layout without the conflict" with scenarios {
     expect run_command("pad a.img -o b.img {shape} --allowance 64") == printed("""
       gap  before  final address  misses left
         8  check   0x00038                  4
-      No other gap that was tried helps.
+      No further gap was found that helps.
 
                                 before  after
       weighted possible misses      22      4

@@ -125,7 +125,7 @@ fn conflict_text(program: Image, conflict: Conflict) -> Text {
 // The moves in the order that they were kept, and why there were no more.
 pub fn moves(layout: Plan, ending: Ending) -> Text {
   reason = match ending {
-    :no_move_helps => "No other gap that was tried helps.\n"
+    :no_move_helps => "No further gap was found that helps.\n"
     :no_room => "There's no room for another line of padding.\n"
     :out_of_tries => "The search ran out of tries. It may find more with a larger --tries.\n"
   }

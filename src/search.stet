@@ -14,29 +14,42 @@ const grid = 16
 
 pub type Ending = no_move_helps | no_room | out_of_tries
 
-// Tries gaps at up to `tries` places. A move can open the way for another at a place that has been
-// tried, so it goes round until a whole round keeps none.
+// Tries gaps at up to `tries` places.
+//
+// Padding that's spent on one conflict can't be spent on the next. So the first round, which has up
+// to half of the tries, only takes gaps that are worth their size. The rest take any that helps. A
+// move can open the way for another, so they go on until a whole round keeps none.
 pub fn improve(edit plan: Plan, tries: Size) -> Ending {
-  var found = plan.survey.conflicts(), tried = Set<Size>(), has_moved = false, left = tries
-  loop {
-    routine = next_place(found, tried) else {
-      if not has_moved { return :no_move_helps }
-      tried.clear()
-      has_moved = false
-      continue
-    }
+  var left = tries / 2
+  _ = run_round(edit plan, edit left, is_thrifty: true)
+  left += tries - tries / 2
 
-    if plan.room() < plan.question.shape.line_words { return :no_room }
-    if left == 0 { return :out_of_tries }
-    left -= 1
+  loop {
+    kept = plan.moves.size
+    if run_round(edit plan, edit left, is_thrifty: false) is some(ending) { return ending }
+    if plan.moves.size == kept { return :no_move_helps }
+  }
+}
+
+// Tries each place once. Returns why, if it couldn't.
+fn run_round(edit plan: Plan, edit tries: Int, is_thrifty: Bool) -> Ending? {
+  line_words = plan.question.shape.line_words
+  var found = plan.survey.conflicts(), tried = Set<Size>()
+  while next_place(found, tried) is some(routine) {
+    room = plan.room() / line_words
+    if room == 0 { return :no_room }
+    if tries == 0 { return :out_of_tries }
+    tries -= 1
     tried.add(routine)
 
-    lines = best_gap(plan, routine) else continue
-    if plan.try_move(routine, lines * plan.question.shape.line_words) {
-      found = plan.survey.conflicts()
-      has_moved = true
-    }
+    // At this price for a line, a gap that takes all the room has to remove an eighth of the
+    // misses.
+    price = if is_thrifty { plan.survey.misses.total / (8 * room) } else { 0 }
+    lines = best_gap(plan, routine, room, price) else continue
+    if plan.try_move(routine, lines * line_words) { found = plan.survey.conflicts() }
   }
+
+  none
 }
 
 // Returns a routine to put a gap before. The routines that lie between two rivals can stay with
@@ -52,23 +65,23 @@ fn next_place(found: [Conflict], tried: Set<Size>) -> Size? {
   none
 }
 
-data Trial { lines: Size, merit: F64 }
+// `profit` is the misses that a gap removes, less the price of its lines.
+data Trial { lines: Size, profit: Int }
 
-// Returns how many lines to put before a routine, or none if no gap that's weighed would help.
+// Returns how many lines to put before a routine, or none if no gap that's weighed would pay.
 // It weighs evenly spaced sizes, and then closer ones around the best of those.
-fn best_gap(plan: Plan, routine: Size) -> Size? {
-  shape = plan.question.shape
-  room = plan.room() / shape.line_words
-
+fn best_gap(plan: Plan, routine: Size, room: Size, price: Int) -> Size? {
   // A gap as large as the cache brings every line back to its slot.
-  largest = min(room, shape.slots - 1)
-  var best = Trial { lines: 0, merit: 0.0 }, low = 1, high = largest
+  largest = min(room, plan.question.shape.slots - 1)
+  var best = Trial { lines: 0, profit: 0 }, low = 1, high = largest
   while low <= high {
     step = (high - low + 1).ceil_div(grid)
     (first, count) = (low, (high - low) / step + 1)
-    trials = parallel.filled_by(count, index => trial(plan, routine, first + index * step, room))
+    trials = parallel.filled_by(count, index => trial(plan, routine, first + index * step, price))
+
+    // The smaller gap wins a tie.
     for each in trials {
-      if each.merit > best.merit { best = each }
+      if (each.profit, best.lines) > (best.profit, each.lines) { best = each }
     }
 
     if step == 1 or best.lines == 0 { break }
@@ -79,11 +92,9 @@ fn best_gap(plan: Plan, routine: Size) -> Size? {
   if best.lines == 0 { none } else { best.lines }
 }
 
-// Padding that's spent here can't be spent on the next conflict. So a gap's gain is discounted by
-// its size, down to half for one that takes all the room.
-fn trial(plan: Plan, routine: Size, lines: Size, room: Size) -> Trial {
+fn trial(plan: Plan, routine: Size, lines: Size, price: Int) -> Trial {
   gain = plan.survey.misses.total - misses_with_gap(plan, routine, lines)
-  Trial { lines, merit: F64(gain) / F64(room + lines) }
+  Trial { lines, profit: gain - price * lines }
 }
 
 fn misses_with_gap(plan: Plan, routine: Size, lines: Size) -> Int {

@@ -47,6 +47,20 @@ test "the search says why it stopped short" {
   expect improve(edit hurried, 1) == :out_of_tries and hurried.moves.size == 1
 }
 
+test "scarce padding isn't spent on a slight gain in the heaviest conflict" {
+  // The long routines a and b share 30 slots. In the inner loop, c and d share one.
+  program = assembled(
+    "routine main|top:|call a|call b|inner:|call c|call d|jnz r1 inner|jnz r2 top|halt"
+      + "|routine c|ret|routine a|{"nop|".repeat(29)}ret|routine unused|{"nop|".repeat(32)}ret"
+      + "|routine d|ret|routine b|{"nop|".repeat(29)}ret"
+  )
+
+  var plan = plan_for(program, Shape { slots: 64, line_words: 1 }, 1)
+  expect plan.survey.conflicts().map(each => (each.first, each.second)) == [(2, 5), (1, 4)]
+  _ = improve(edit plan, 100)
+  expect not plan.survey.conflicts().any(each => (each.first, each.second) == (1, 4))
+}
+
 test "no gap helps a routine that evicts itself" {
   program = assembled("routine main|top:|{"nop|".repeat(8)}jump top")
   var plan = plan_for(program, Shape { slots: 4, line_words: 1 }, 100)
