@@ -2,6 +2,7 @@
 
 ## Open questions about the spec
 - **Does "total padding" include gaps that the input already has?** Taken as yes, which is the stricter reading. An image that is already over the allowance is refused, and padding an image twice can't spend the allowance twice.
+- **Does "fewer conflicts" count pairs of routines?** Taken as no: it's judged by the weighted count of possible misses, as the spec's rule for moves says. A move may trade one heavy conflict for several light ones, so the number of pairs can rise. `pad` shows both figures.
 - **Where do the critical path and its weights come from?** The user names one routine, and the path is one run of it with all that it calls. The weights are estimated from the code's loops, and not from a profile.
 - **Is the link handler an interrupt?** Taken as no. The invented processor has no interrupts, and its cache is empty at reset. With interrupts, far fewer hits would be certain.
 
@@ -12,3 +13,16 @@
 4. Total padding stays within the allowance.
 5. All references follow their targets, so the padded program does what the original did.
 6. A damaged image is refused, and is never analyzed or rewritten.
+
+## Other rules
+- Any branch may go either way, and a dispatch may call any entry of its table. Register values aren't tracked.
+- An instruction has one verdict, for all of its callers. Code that no path reaches is "never fetched", and can't be the critical path.
+- A possible miss is a fetch on the critical path that isn't a certain hit. It counts as often as it's expected to run, but a line that nothing in a loop or routine can evict counts once each time that's entered.
+- Recursion counts as a loop, and jumps back to the same place are one loop. Loops nested more than nine deep in one routine weigh no more, and no fetch weighs more than a billion.
+- An eviction is only a conflict if the evicted line is expected to miss more than once. A conflict's weight is an estimate for ranking, and the weights don't add up to the count.
+- A move puts whole cache lines of padding before a routine, which shifts it and all the later ones. Routines keep their order, and existing gaps are never closed. So padding can't help a routine that evicts itself.
+- The padded image has to fit in memory, whatever the allowance.
+- The search tries a gap at up to `--tries` places, and says if that's why it stopped. The same input always gives the same layout.
+- If no move helps, `pad` still succeeds, and writes the image unchanged.
+- `--out` can't be the input file.
+- An image has no checksum, so damage that leaves a valid program isn't noticed.
