@@ -96,9 +96,7 @@ fn check_order(routines: [Routine], end: Size) fails Flaw {
   claim if succeeds { are_apart(routines, end) }
 
   var previous_end = 0
-  for index, routine in routines {
-    invariant previous_end <= end and are_apart(routines[..index], previous_end)
-
+  for routine in routines {
     if routine.start < previous_end or routine.end() > end { fail :misplaced_routine(routine.name) }
     previous_end = routine.end()
   }
