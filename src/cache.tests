@@ -109,6 +109,13 @@ test "verdicts are exact for programs that take several batches" {
   }
 }
 
+test "verdicts are exact at the end of memory, and with the largest cache" {
+  packed = assembled("routine main|top:|call f|call g|jz r0 top|halt|routine f|ret|routine g|ret")
+  program = packed.with_gap(2, packed.spare_words())
+  expect_model_verdicts(program, Shape { slots: 1, line_words: each(3, 65_535, 65_536) }, 1)
+  expect letters("routine main|top:|nop|jz r0 top|halt", 65_536, 1) == "??M"
+}
+
 test "what must and may be cached is exactly what trying every path gives" (seed: u64) {
   set_time_limit(120s)
   var rng = random.new(seed)

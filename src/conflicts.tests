@@ -51,29 +51,55 @@ test "a loop that's larger than the cache evicts itself" {
   expect described("routine main|top:|{"nop|".repeat(7)}jump top", 1) == "main<>main 18"
 }
 
-// With one word in a line, each line belongs to one routine.
-test "the evictions are exactly those that trying every path gives" (seed: u64) {
-  set_time_limit(120s)
-  var rng = random.new(seed)
-  program = random_program(edit rng, 4, 12, false)
-  slots = random_shape(edit rng).slots
-  (counted, conflicts) = misses_and_conflicts(program, Shape { slots, line_words: 1 })
+test "a shared line's victims are the routines that may miss in it" {
+  // f and g share a line, which h evicts. Only the one that's called first misses in it.
+  rest = "jump top|routine f|nop|ret|routine g|nop|ret|{leaves("x h")}"
+  expect described("routine main|top:|call f|call g|call h|{rest}", 2) == "f<>h 18"
+  expect described("routine main|top:|call g|call f|call h|{rest}", 2) == "g<>h 18"
+}
 
-  var expected = Set<(Size, Size)>()
-  contents = model.explore(program, slots, 1, 4).contents
+// The conflicts by their pairs of routines, from what can be in each slot before each fetch.
+fn model_conflicts(
+  program: Image,
+  shape: Shape,
+  by_line: Map<Size, Int>,
+) -> Map<(Size, Size), Conflict> {
+  found = model.explore(program, shape.slots, shape.line_words, 4)
+  var may_miss = Set<(Size, Int)>()        // A routine, and a line that it may miss in.
+  var evictions = Set<(Size, Int, Int)>()  // The same, and the line that's lost.
   for address in 0..program.code.size {
-    for content in contents[address % slots][address] {
-      if content is some(lost) and lost != address and counted.by_line[lost] > 1 {
-        expected.add((program.routine_at(address), program.routine_at(lost)))
+    line = address / shape.line_words
+    for content in found.contents[line % shape.slots][address] {
+      if content == line { continue }
+      may_miss.add((program.routine_at(address), line))
+      if content is some(lost) and by_line[lost] > 1 {
+        evictions.add((program.routine_at(address), line, lost))
       }
     }
   }
 
-  var found = Set<(Size, Size)>()
-  for each in conflicts {
-    if each.first_evicts_second { found.add((each.first, each.second)) }
-    if each.second_evicts_first { found.add((each.second, each.first)) }
+  var expected = Map<(Size, Size), Conflict>()
+  for (evictor, line, lost) in evictions {
+    for victim in 0..program.routines.size {
+      if not may_miss.has((victim, lost)) { continue }
+      (first, second) = (min(evictor, victim), max(evictor, victim))
+      edit conflict = expected.get_or_insert((first, second), Conflict { first, second })
+      if evictor <= victim { conflict.first_evicts_second = true }
+      if evictor >= victim { conflict.second_evicts_first = true }
+      conflict.weight += min(by_line[line], by_line[lost] - 1)
+    }
   }
 
-  expect found == expected
+  expected
+}
+
+test "the evictions are exactly those that trying every path gives" (seed: u64) {
+  set_time_limit(120s)
+  var rng = random.new(seed)
+  (program, shape) = (random_program(edit rng, 4, 12, false), random_shape(edit rng))
+  (counted, conflicts) = misses_and_conflicts(program, shape)
+
+  expected = model_conflicts(program, shape, counted.by_line)
+  expect Map.of(conflicts, each => ((each.first, each.second), each)) == expected
+  expect conflicts.size == expected.size and conflicts.map(each => -each.weight).is_sorted()
 }

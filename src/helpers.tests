@@ -6,13 +6,25 @@ import ./image { Image }
 // Assembles a program that's written with `|` between its lines.
 pub fn assembled(source: Str) -> Image { assembler.assemble(source.replace("|", "\n")) }
 
-// Small enough for lines to conflict. With one word in a line, a program can need several batches.
+// Mostly small enough for lines to conflict, but a line can be long enough for several routines.
+// With one word in a line, a program can need several batches.
 pub fn random_shape(edit rng: Rng) -> Shape {
-  Shape { slots: rng.between(1, 8), line_words: 1 << rng.below(3) }
+  line_words = rng.between(1, [2, 4, 7, 24][rng.below(4)])
+  Shape { slots: rng.between(1, if line_words > 4 { 3 } else { 8 }), line_words }
 }
 
-// Routines r0, r1 and so on, in any order and with jumps anywhere. The first is named main. Unless
-// it's recursive, a routine only calls those with higher numbers.
+// Leaves a third of the programs packed. The others get gaps, which needn't be whole lines.
+fn with_random_gaps(edit rng: Rng, packed: Image) -> Image {
+  var program = copy packed
+  for _ in 0..[0, 1, 4][rng.below(3)] {
+    program = program.with_gap(rng.below(program.routines.size), rng.between(1, 12))
+  }
+
+  program
+}
+
+// Routines r0, r1 and so on, in any order, with gaps between them and jumps anywhere. The first is
+// named main. Unless it's recursive, a routine only calls those with higher numbers.
 pub fn random_program(edit rng: Rng, count: Size, longest: Size, is_recursive: Bool) -> Image {
   var routines = List.filled_by(count, index => {
     callees = List.filled_by(count, each => routine_name(each))
@@ -20,7 +32,7 @@ pub fn random_program(edit rng: Rng, count: Size, longest: Size, is_recursive: B
   })
 
   rng.shuffle(edit routines)
-  assembled(routines.join("|"))
+  with_random_gaps(edit rng, assembled(routines.join("|")))
 }
 
 fn routine_name(index: Int) -> Text {
@@ -56,7 +68,7 @@ pub fn counted_program(edit rng: Rng) -> Image {
   })
 
   rng.shuffle(edit routines)
-  assembled(routines.join("|"))
+  with_random_gaps(edit rng, assembled(routines.join("|")))
 }
 
 fn counted_block(edit rng: Rng, routine: Int, depth: Int, prefix: Str) -> Text {

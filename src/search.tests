@@ -72,7 +72,7 @@ test "a gap is weighed as its image would be" (seed: u64, is_recursive: Bool) {
   var rng = random.new(seed)
   (program, shape) = (random_program(edit rng, 4, 8, is_recursive), random_shape(edit rng))
   (routine, lines) = (rng.below(4), rng.below(10))
-  plan = plan_for(program, shape, 0)
+  plan = plan_for(program, shape, program.padding())
   padded = program.with_gap(routine, lines * shape.line_words)
   expect misses_with_gap(plan, routine, lines) == Survey.new(padded, plan.question).misses.total
 }
@@ -80,13 +80,13 @@ test "a gap is weighed as its image would be" (seed: u64, is_recursive: Bool) {
 test "each move lowers the count, and the result does what the original did" (seed: u64) {
   set_time_limit(120s)
   var rng = random.new(seed)
-  (program, shape, allowance) = (counted_program(edit rng), random_shape(edit rng), rng.below(24))
-  var plan = plan_for(program, shape, allowance)
+  (program, shape, spare) = (counted_program(edit rng), random_shape(edit rng), rng.below(24))
+  var plan = plan_for(program, shape, program.padding() + spare)
   var count = plan.survey.misses.total
   _ = improve(edit plan, 20)
 
   for move in plan.moves { expect move.misses < replace(edit count, move.misses) }
-  expect plan.image.code.size - program.code.size <= allowance
+  expect plan.image.code.size - program.code.size <= spare
   input = random_input(edit rng)
   expect emulator.run(plan.image, 1, 1, input).output == emulator.run(program, 1, 1, input).output
 }
