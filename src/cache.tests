@@ -63,21 +63,33 @@ test "what must and may be cached" {
   expect residents_at(flow, shape, 5) is none
 }
 
+// Whether the model saw each address's line present before its fetch, and whether it saw it absent.
+fn sightings(contents: model.Contents, shape: Shape) -> List<(Bool, Bool)> {
+  List.filled_by(contents[0].size, address => {
+    line = address / shape.line_words
+    seen = contents[line % shape.slots][address]
+    (seen.has(line), seen.any(content => content != line))
+  })
+}
+
+// The same two, as the verdicts have them.
+fn predictions(program: Image, shape: Shape) -> List<(Bool, Bool)> {
+  verdicts = classify(Flow.new(program, shape.line_words), shape, program.code.size)
+  verdicts.map(verdict => match verdict {
+    :hit => (true, false)
+    :miss => (false, true)
+    :unknown => (true, true)
+    :unreached => (false, false)
+  })
+}
+
 // Where the model tried every path, the two have to agree exactly. Otherwise, none of the paths
 // that it did try may contradict a verdict.
 fn expect_model_verdicts(program: Image, shape: Shape, deepest: Size) {
   found = model.explore(program, shape.slots, shape.line_words, deepest)
-  for address, verdict in classify(Flow.new(program, shape.line_words), shape, program.code.size) {
-    line = address / shape.line_words
-    contents = found.contents[line % shape.slots][address]
-    seen = (contents.has(line), contents.any(content => content != line))
-    allowed = match verdict {
-      :hit => (true, false)
-      :miss => (false, true)
-      :unknown => (true, true)
-      :unreached => (false, false)
-    }
-
+  predicted = predictions(program, shape)
+  for address, seen in sightings(found.contents, shape) {
+    allowed = predicted[address]
     expect (allowed.0 or not seen.0) and (allowed.1 or not seen.1)
     if found.is_complete { expect seen == allowed }
   }
@@ -97,14 +109,25 @@ test "verdicts hold on every path through recursion, up to four calls deep" (see
   expect_model_verdicts(program, random_shape(edit rng), 4)
 }
 
+test "verdicts are exact through recursion of any depth" (seed: u64) {
+  set_time_limit(120s)
+  var rng = random.new(seed)
+  (program, shape) = (random_program(edit rng, 5, 12, true), random_shape(edit rng))
+  contents = model.explore_any_depth(program, shape.slots, shape.line_words)
+  expect predictions(program, shape) == sightings(contents, shape)
+}
+
 test "verdicts are exact for programs that take several batches" {
   set_time_limit(120s)
+  is_recursive = each(false, true)
   var rng = random.new(7), tried = 0
   while tried < 12 {
-    program = random_program(edit rng, 3, 100, false)
+    program = random_program(edit rng, 3, 100, is_recursive)
     shape = Shape { slots: [1, 2, 40, 70][tried % 4], line_words: 1 }
     if batch.accesses_of(Flow.new(program, 1), shape).size <= 128 { continue }
-    expect_model_verdicts(program, shape, 3)
+    if not is_recursive { expect_model_verdicts(program, shape, 3) }
+    contents = model.explore_any_depth(program, shape.slots, 1)
+    expect predictions(program, shape) == sightings(contents, shape)
     tried += 1
   }
 }
@@ -116,24 +139,27 @@ test "verdicts are exact at the end of memory, and with the largest cache" {
   expect letters("routine main|top:|nop|jz r0 top|halt", 65_536, 1) == "??M"
 }
 
-test "what must and may be cached is exactly what trying every path gives" (seed: u64) {
+test "what must and may be cached is exactly what trying every path gives" (
+  seed: u64,
+  is_recursive: Bool,
+) {
   set_time_limit(120s)
   var rng = random.new(seed)
-  program = random_program(edit rng, 4, 10, false)
+  program = random_program(edit rng, 4, 10, is_recursive)
   shape = random_shape(edit rng)
   flow = Flow.new(program, shape.line_words)
-  found = model.explore(program, shape.slots, shape.line_words, 4)
+  found = model.explore_any_depth(program, shape.slots, shape.line_words)
 
   for address in 0..program.code.size {
     var expected = List<Resident>()
-    for by_address in found.contents {
+    for by_address in found {
       contents = by_address[address]
       for line in contents.filter_map(content => content).sorted() {
         expected.push(Resident { line, is_certain: contents.size == 1 })
       }
     }
 
-    is_reached = not found.contents[0][address].is_empty()
+    is_reached = not found[0][address].is_empty()
     expect residents_at(flow, shape, address) == if is_reached { some(expected) } else { none }
   }
 }

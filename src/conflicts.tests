@@ -64,12 +64,12 @@ fn model_conflicts(
   shape: Shape,
   by_line: Map<Size, Int>,
 ) -> Map<(Size, Size), Conflict> {
-  found = model.explore(program, shape.slots, shape.line_words, 4)
+  found = model.explore_any_depth(program, shape.slots, shape.line_words)
   var may_miss = Set<(Size, Int)>()        // A routine, and a line that it may miss in.
   var evictions = Set<(Size, Int, Int)>()  // The same, and the line that's lost.
   for address in 0..program.code.size {
     line = address / shape.line_words
-    for content in found.contents[line % shape.slots][address] {
+    for content in found[line % shape.slots][address] {
       if content == line { continue }
       may_miss.add((program.routine_at(address), line))
       if content is some(lost) and by_line[lost] > 1 {
@@ -93,10 +93,13 @@ fn model_conflicts(
   expected
 }
 
-test "the evictions are exactly those that trying every path gives" (seed: u64) {
+test "the evictions are exactly those that trying every path gives" (
+  seed: u64,
+  is_recursive: Bool,
+) {
   set_time_limit(120s)
   var rng = random.new(seed)
-  (program, shape) = (random_program(edit rng, 4, 12, false), random_shape(edit rng))
+  (program, shape) = (random_program(edit rng, 4, 12, is_recursive), random_shape(edit rng))
   (counted, conflicts) = misses_and_conflicts(program, shape)
 
   expected = model_conflicts(program, shape, counted.by_line)
