@@ -18,7 +18,8 @@
 - Any branch may go either way, and a dispatch may call any entry of its table. Register values aren't tracked.
 - An instruction has one verdict, for all of its callers. Code that no path reaches is "never fetched", and can't be the critical path.
 - A possible miss is a fetch on the critical path that isn't a certain hit. It counts as often as it's expected to run, but a line that nothing in a loop or routine can evict counts once each time that's entered.
-- Recursion counts as a loop, and jumps back to the same place are one loop. Loops nested more than nine deep in one routine weigh no more, and no fetch weighs more than a billion.
+- A dispatch table counts as a routine that calls one of its entries.
+- Recursion counts as a loop, and jumps back to the same place are one loop. If a loop can be entered at several places, one of them is taken to start each pass. Loops nested more than nine deep in one routine weigh no more, and no fetch weighs more than a billion.
 - An eviction is only a conflict if the evicted line is expected to miss more than once. A conflict's weight is an estimate for ranking, and the weights don't add up to the count.
 - A move puts whole cache lines of padding before a routine, which shifts it and all the later ones. Routines keep their order, and existing gaps are never closed. So padding can't help a routine that evicts itself.
 - The padded image has to fit in memory, whatever the allowance.

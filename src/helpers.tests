@@ -2,6 +2,7 @@ import random { Rng }
 import ./assembler
 import ./batch { Shape }
 import ./image { Image }
+import ./model
 
 // Assembles a program that's written with `|` between its lines.
 pub fn assembled(source: Str) -> Image { assembler.assemble(source.replace("|", "\n")) }
@@ -26,13 +27,28 @@ fn with_random_gaps(edit rng: Rng, packed: Image) -> Image {
 // Routines r0, r1 and so on, in any order, with gaps between them and jumps anywhere. The first is
 // named main. Unless it's recursive, a routine only calls those with higher numbers.
 pub fn random_program(edit rng: Rng, count: Size, longest: Size, is_recursive: Bool) -> Image {
+  // Most draws reach little of their code, so this usually takes the best of several.
+  draws = List.filled_by([1, 4, 16, 16][rng.below(4)], _ => {
+    packed_program(edit rng, count, longest, is_recursive)
+  })
+
+  best = draws.max_by(program => reached(program).count(is_reached => is_reached))
+  with_random_gaps(edit rng, best else panic("there's at least one draw"))
+}
+
+// By address.
+fn reached(program: Image) -> List<Bool> {
+  model.explore_any_depth(program, 1, program.code.size)[0].map(seen => not seen.is_empty())
+}
+
+fn packed_program(edit rng: Rng, count: Size, longest: Size, is_recursive: Bool) -> Image {
   var routines = List.filled_by(count, index => {
     callees = List.filled_by(count, each => routine_name(each))
     random_routine(edit rng, index, callees[if is_recursive { 0 } else { index + 1 }..], longest)
   })
 
   rng.shuffle(edit routines)
-  with_random_gaps(edit rng, assembled(routines.join("|")))
+  assembled(routines.join("|"))
 }
 
 fn routine_name(index: Int) -> Text {
@@ -94,6 +110,15 @@ fn counted_block(edit rng: Rng, routine: Int, depth: Int, prefix: Str) -> Text {
   }
 
   parts.join("|")
+}
+
+// Any routine that's called, or main.
+pub fn random_critical(edit rng: Rng, program: Image) -> Size {
+  is_reached = reached(program)
+  loop {
+    index = rng.below(program.routines.size)
+    if is_reached[program.routines[index].start] { return index }
+  }
 }
 
 pub fn random_input(edit rng: Rng) -> List<u16> { List.filled_by(500, _ => u16(rng.below(2))) }

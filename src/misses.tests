@@ -1,7 +1,10 @@
 import random
 import ./batch { Shape }
+import ./count_model
 import ./emulator
-import ./helpers { assembled, counted_program, random_input, random_shape }
+import ./helpers {
+  assembled, counted_program, random_critical, random_input, random_program, random_shape,
+}
 import ./image { Image, Length }
 
 fn counted(program: Image, shape: Shape, root: Str = "main") -> Misses {
@@ -50,6 +53,39 @@ test "rivals off the path only cost the first fetch" {
   spin = "routine f|top:|nop|nop|jz r0 top|ret"
   source = "routine main|top:|call f|call g|jz r0 top|halt|{spin}|{leaf("x")}|{leaf("g")}"
   expect by_line(source, 2, "f") == [0, 1, 0, 0]
+}
+
+fn expect_model_counts(program: Image, shape: Shape, critical: Size) {
+  misses = counted(program, shape, program.routines[critical].name)
+  expect count_model.counts(program, shape.slots, shape.line_words, critical).has(misses.by_line)
+  expect misses.total == misses.by_line.values().sum()
+}
+
+test "each line's count is the plain model's, for any critical path" (seed: u64) {
+  set_time_limit(120s)
+  var rng = random.new(seed)
+  for program in [
+    random_program(edit rng, 4, 10, false),
+    random_program(edit rng, 4, 10, true),
+    counted_program(edit rng),
+  ] {
+    expect_model_counts(program, random_shape(edit rng), random_critical(edit rng, program))
+  }
+}
+
+test "the counts are the plain model's for a path that takes several batches" {
+  set_time_limit(120s)
+  spin = "routine f|top:|{"nop|".repeat(50)}jz r0 top|ret|routine g|{"nop|".repeat(90)}ret"
+  program = assembled("routine main|top:|call f|call g|jz r0 top|halt|{spin}")
+  expect_model_counts(program, Shape { slots: each(1, 60, 100), line_words: 1 }, 0)
+}
+
+test "the counts are the plain model's at the limits of nesting and of weight" {
+  set_time_limit(120s)
+  tops = List.filled_by(11, depth => "l{depth}:|nop|").join("")
+  jumps = List.filled_by(11, depth => "jz r0 l{10 - depth}|").join("")
+  program = assembled("routine main|{tops}call f|{jumps}halt|routine f|top:|nop|jz r0 top|ret")
+  expect_model_counts(program, Shape { slots: each(1, 3, 24), line_words: 1 }, 0)
 }
 
 test "no line really misses more than its count, if no loop runs more than ten times" (seed: u64) {
