@@ -1,17 +1,38 @@
 // A Lark processor with a real cache, for tests. It uses none of the analyzer's code.
 import ./image { Image }
 
-// `missed` is the address of each fetch that missed, and `output` each port and value written.
-pub data Outcome { missed: List<Int> = [], output: List<(u16, u16)> = [] }
+pub data Outcome {
+  missed: List<Int> = [],         // The address of each fetch that missed.
+  by_run: List<List<Int>> = [],   // The same, for each outermost run of the watched routine.
+  output: List<(u16, u16)> = [],  // Each port and value written.
+}
 
 // Runs a program until it halts. Every port reads from `input`, and reading past its end halts too.
-pub fn run(program: Image, slots: Size, line_words: Size, input: [u16] = []) -> Outcome {
+pub fn run(
+  program: Image,
+  slots: Size,
+  line_words: Size,
+  input: [u16] = [],
+  watched: Size? = none,
+) -> Outcome {
   var outcome = Outcome {}, cached = Map<Int, Int>(), unread = input
   var registers = [u16(0); 16], memory = Map<u16, u16>(), stack = List<Int>()
-  var address: Int = program.entry
+  var address: Int = program.entry, watched_depth: Size? = none
   loop {
+    if watched_depth is some(depth) and stack.size < depth { watched_depth = none }
+    if watched_depth is none
+        and watched is some(index)
+        and program.routines[index].start == address {
+      watched_depth = stack.size
+      outcome.by_run.push([])
+    }
+
     line = address / line_words
-    if cached.get(line % slots) != line { outcome.missed.push(address) }
+    if cached.get(line % slots) != line {
+      outcome.missed.push(address)
+      if watched_depth is not none { outcome.by_run[outcome.by_run.size - 1].push(address) }
+    }
+
     cached[line % slots] = line
 
     instruction = program.code[address]

@@ -75,16 +75,32 @@ fn random_routine(edit rng: Rng, index: Int, callees: [Text], longest: Size) -> 
   source + "|l{size}:|ret"
 }
 
-// A program that always ends, since it has no recursion and each loop runs at most ten times. Its
+// A program that always ends, since each loop and each recursion runs at most ten times. Its
 // branches and dispatches go by its input, which should be zeros and ones.
 pub fn counted_program(edit rng: Rng) -> Image {
   var routines = List.filled_by(4, index => {
+    if rng.below(4) == 0 { return counted_recursion(edit rng, index) }
     body = counted_block(edit rng, index, 0, "l")
     "routine {routine_name(index)}|{body}|out r0 {index}|ret"
   })
 
   rng.shuffle(edit routines)
   with_random_gaps(edit rng, assembled(routines.join("|")))
+}
+
+// A routine that calls itself: directly, through a table, or through another routine.
+fn counted_recursion(edit rng: Rng, index: Int) -> Text {
+  (name, level) = (routine_name(index), "r{9 + index}")
+  (call, helper) = match rng.below(3) {
+    0 => ("call {name}", "")
+    1 => ("set r0 0|dispatch r0 again{index}", "|table again{index} {name}")
+    else => ("call again{index}", "|routine again{index}|call {name}|addi r0 1|ret")
+  }
+
+  down = counted_block(edit rng, index, 1, "down")
+  up = counted_block(edit rng, index, 1, "up")
+  "routine {name}|mov r0 {level}|subi r0 {[1, 2, 9][rng.below(3)]}|jz r0 out"
+    + "|{down}|addi {level} 1|{call}|subi {level} 1|{up}|out:|out r0 {index}|ret{helper}"
 }
 
 fn counted_block(edit rng: Rng, routine: Int, depth: Int, prefix: Str) -> Text {
@@ -106,6 +122,38 @@ fn counted_block(edit rng: Rng, routine: Int, depth: Int, prefix: Str) -> Text {
       6 if routine < 3 =>
         "in r0 0|dispatch r0 t{routine}{label}|table t{routine}{label} {callee} r3"
       else => "addi r0 1"
+    })
+  }
+
+  parts.join("|")
+}
+
+// A program that runs just as the count supposes. It has no choices to make, each loop runs ten
+// times, and each routine is called from one place.
+pub fn steady_program(edit rng: Rng) -> Image {
+  var routines = List<Text>()
+  body = steady_block(edit rng, edit routines, 0, "l")
+  routines.push("routine main|{body}|halt")
+  rng.shuffle(edit routines)
+  with_random_gaps(edit rng, assembled(routines.join("|")))
+}
+
+// `label` is longer at each level, which limits the depth of the calls.
+fn steady_block(edit rng: Rng, edit routines: List<Text>, depth: Int, label: Str) -> Text {
+  var parts = List<Text>()
+  for index in 0..rng.between(2, 3) {
+    (inner, counter) = ("{label}{index}", "r{1 + depth}")
+    parts.push(match rng.below(4) {
+      0 if label.size < 4 => {
+        body = steady_block(edit rng, edit routines, depth + 1, inner)
+        "set {counter} 10|{inner}:|nop|{body}|subi {counter} 1|jnz {counter} {inner}"
+      }
+      1 | 2 if label.size < 4 => {
+        body = steady_block(edit rng, edit routines, depth, inner)
+        routines.push("routine {inner}|{body}|ret")
+        "call {inner}"
+      }
+      else => "nop"
     })
   }
 

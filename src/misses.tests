@@ -4,6 +4,7 @@ import ./count_model
 import ./emulator
 import ./helpers {
   assembled, counted_program, random_critical, random_input, random_program, random_shape,
+  steady_program,
 }
 import ./image { Image, Length }
 
@@ -88,17 +89,56 @@ test "the counts are the plain model's at the limits of nesting and of weight" {
   expect_model_counts(program, Shape { slots: each(1, 3, 24), line_words: 1 }, 0)
 }
 
+// How often each line is among these addresses.
+fn times_by_line(addresses: [Int], shape: Shape) -> Map<Size, Int> {
+  var times = Map<Size, Int>()
+  for address in addresses { times.increment(address / shape.line_words) }
+  times
+}
+
 test "no line really misses more than its count, if no loop runs more than ten times" (seed: u64) {
   set_time_limit(120s)
   var rng = random.new(seed)
-  program = counted_program(edit rng)
-  shape = random_shape(edit rng)
-  misses = counted(program, shape)
+  (program, shape) = (counted_program(edit rng), random_shape(edit rng))
+  input = random_input(edit rng)
 
-  var real = Map<Int, Int>()
-  outcome = emulator.run(program, shape.slots, shape.line_words, random_input(edit rng))
-  for address in outcome.missed { real.increment(address / shape.line_words) }
-  for line, times in real { expect times <= (misses.by_line.get(line) else 0) }
+  for critical in [program.routine_at(program.entry), random_critical(edit rng, program)] {
+    misses = counted(program, shape, program.routines[critical].name)
+    for missed in emulator.run(program, shape.slots, shape.line_words, input, critical).by_run {
+      for line, times in times_by_line(missed, shape) {
+        expect times <= (misses.by_line.get(line) else 0)
+      }
+    }
+  }
+}
+
+// In longer lines, a fetch that only misses on a loop's first pass can count for every pass.
+test "with one word in a line, a steady program's first run misses just as it's counted" (
+  seed: u64,
+) {
+  set_time_limit(120s)
+  var rng = random.new(seed)
+  (program, shape) = (steady_program(edit rng), Shape { slots: rng.between(1, 40), line_words: 1 })
+  critical = random_critical(edit rng, program)
+
+  missed = emulator.run(program, shape.slots, 1, watched: critical).by_run[0]
+  expect counted(program, shape, program.routines[critical].name).by_line
+    == times_by_line(missed, shape)
+}
+
+test "a steady program's line misses just as it's counted, if no fetch of it is unknown" (
+  seed: u64,
+) {
+  set_time_limit(120s)
+  var rng = random.new(seed)
+  (program, shape) = (steady_program(edit rng), random_shape(edit rng))
+  misses = counted(program, shape)
+  real = times_by_line(emulator.run(program, shape.slots, shape.line_words).missed, shape)
+
+  verdicts = cache.classify(Flow.new(program, shape.line_words), shape, program.code.size)
+  for line, fetches in verdicts.chunks(shape.line_words).list() {
+    if not fetches.has(:unknown) { expect misses.by_line.get(line) == real.get(line) }
+  }
 }
 
 test "the count is exact for a long loop that runs ten times" {

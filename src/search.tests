@@ -1,7 +1,11 @@
 import random
 import ./batch { Shape }
+import ./count_model
 import ./emulator
-import ./helpers { assembled, counted_program, random_input, random_program, random_shape }
+import ./helpers {
+  assembled, counted_program, random_critical, random_input, random_program, random_shape,
+  steady_program,
+}
 import ./image { Image }
 import ./survey { Question, Survey }
 import ./assembler
@@ -72,7 +76,8 @@ test "a gap is weighed as its image would be" (seed: u64, is_recursive: Bool) {
   var rng = random.new(seed)
   (program, shape) = (random_program(edit rng, 4, 8, is_recursive), random_shape(edit rng))
   (routine, lines) = (rng.below(4), rng.below(10))
-  plan = plan_for(program, shape, program.padding())
+  question = Question { shape, critical: random_critical(edit rng, program) }
+  plan = Plan.new(program, question, program.padding())
   padded = program.with_gap(routine, lines * shape.line_words)
   expect misses_with_gap(plan, routine, lines) == Survey.new(padded, plan.question).misses.total
 }
@@ -89,6 +94,47 @@ test "each move lowers the count, and the result does what the original did" (se
   expect plan.image.code.size - program.code.size <= spare
   input = random_input(edit rng)
   expect emulator.run(plan.image, 1, 1, input).output == emulator.run(program, 1, 1, input).output
+}
+
+// The image after each of a plan's moves.
+fn layouts(plan: Plan) -> List<Image> {
+  var program = copy plan.original
+  plan.moves.map(move => {
+    program = program.with_gap(move.routine, move.words)
+    copy program
+  })
+}
+
+test "each move lowers the plain model's count, for any critical path" (seed: u64) {
+  set_time_limit(120s)
+  var rng = random.new(seed)
+  (program, shape) = (counted_program(edit rng), random_shape(edit rng))
+  critical = random_critical(edit rng, program)
+  var plan = Plan.new(program, Question { shape, critical }, 1000)
+  _ = improve(edit plan, 20)
+
+  var before = count_model.counts(program, shape.slots, shape.line_words, critical)
+  for index, padded in layouts(plan) {
+    after = count_model.counts(padded, shape.slots, shape.line_words, critical)
+    total = plan.moves[index].misses
+    expect after.any(counts => counts.values().sum() == total)
+    expect before.any(counts => counts.values().sum() > total)
+    before = after
+  }
+}
+
+test "with one word in a line, each move really saves a steady program some misses" (seed: u64) {
+  set_time_limit(120s)
+  var rng = random.new(seed)
+  (program, shape) = (steady_program(edit rng), Shape { slots: rng.between(4, 40), line_words: 1 })
+  var plan = plan_for(program, shape, 1000)
+  _ = improve(edit plan, 20)
+
+  var before = emulator.run(program, shape.slots, 1).missed.size
+  for padded in layouts(plan) {
+    after = emulator.run(padded, shape.slots, 1).missed.size
+    expect after < replace(edit before, after)
+  }
 }
 
 const link_source: [u8] = embed "../examples/link.s"
