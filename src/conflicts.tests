@@ -1,21 +1,22 @@
 import random
 import ./batch { Shape }
+import ./count_model
 import ./critical { CriticalPath }
-import ./helpers { assembled, random_program, random_shape }
+import ./helpers { assembled, counted_program, random_critical, random_program, random_shape }
 import ./image { Image, Length }
 import ./model
 
-fn misses_and_conflicts(program: Image, shape: Shape) -> (Misses, List<Conflict>) {
+fn misses_and_conflicts(program: Image, shape: Shape, critical: Size) -> (Misses, List<Conflict>) {
   flow = Flow.new(program, shape.line_words)
   accesses = batch.accesses_of(flow, shape)
-  counted = misses.count(flow, CriticalPath.new(flow, flow.main), accesses)
+  counted = misses.count(flow, CriticalPath.new(flow, critical), accesses)
   (counted, find(flow, counted, accesses))
 }
 
 // As in "f<>g 18" if each evicts the other, with lines of four words.
 fn described(source: Str, slots: Length) -> Text {
   program = assembled(source)
-  (_, conflicts) = misses_and_conflicts(program, Shape { slots, line_words: 4 })
+  (_, conflicts) = misses_and_conflicts(program, Shape { slots, line_words: 4 }, 0)
   conflicts
     .map(each => {
       left = if each.second_evicts_first { "<" } else { "" }
@@ -62,17 +63,18 @@ test "a shared line's victims are the routines that may miss in it" {
 fn model_conflicts(
   program: Image,
   shape: Shape,
+  critical: Size,
   by_line: Map<Size, Int>,
 ) -> Map<(Size, Size), Conflict> {
   found = model.explore_any_depth(program, shape.slots, shape.line_words)
   var may_miss = Set<(Size, Int)>()        // A routine, and a line that it may miss in.
   var evictions = Set<(Size, Int, Int)>()  // The same, and the line that's lost.
-  for address in 0..program.code.size {
+  for address in count_model.critical_path(program, critical) {
     line = address / shape.line_words
     for content in found[line % shape.slots][address] {
       if content == line { continue }
       may_miss.add((program.routine_at(address), line))
-      if content is some(lost) and by_line[lost] > 1 {
+      if content is some(lost) and (by_line.get(lost) else 0) > 1 {
         evictions.add((program.routine_at(address), line, lost))
       }
     }
@@ -93,16 +95,30 @@ fn model_conflicts(
   expected
 }
 
-test "the evictions are exactly those that trying every path gives" (
-  seed: u64,
-  is_recursive: Bool,
-) {
-  set_time_limit(120s)
-  var rng = random.new(seed)
-  (program, shape) = (random_program(edit rng, 4, 12, is_recursive), random_shape(edit rng))
-  (counted, conflicts) = misses_and_conflicts(program, shape)
-
-  expected = model_conflicts(program, shape, counted.by_line)
+fn expect_model_conflicts(program: Image, shape: Shape, critical: Size) {
+  (counted, conflicts) = misses_and_conflicts(program, shape, critical)
+  expected = model_conflicts(program, shape, critical, counted.by_line)
   expect Map.of(conflicts, each => ((each.first, each.second), each)) == expected
   expect conflicts.size == expected.size and conflicts.map(each => -each.weight).is_sorted()
+}
+
+test "the evictions are exactly those that trying every path gives" (seed: u64) {
+  set_time_limit(120s)
+  var rng = random.new(seed)
+  for program in [
+    random_program(edit rng, 4, 12, false),
+    random_program(edit rng, 4, 12, true),
+    counted_program(edit rng),
+  ] {
+    shape = random_shape(edit rng)
+    expect_model_conflicts(program, shape, program.routine_at(program.entry))
+    expect_model_conflicts(program, shape, random_critical(edit rng, program))
+  }
+}
+
+test "the evictions are exact for a path that takes several batches" {
+  set_time_limit(120s)
+  long = ["f", "g", "h"].map(name => "routine {name}|{"nop|".repeat(100)}ret").join("|")
+  program = assembled("routine main|top:|call f|call g|call h|jz r0 top|halt|{long}")
+  expect_model_conflicts(program, Shape { slots: each(1, 50, 120), line_words: 2 }, 0)
 }

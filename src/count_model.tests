@@ -24,14 +24,7 @@ type Paths {
   runs: Map<Callee, Places> = Map(),  // All that one call of it can reach.
 }
 
-// Returns each line's count, leaving out those of 0. If a loop can be entered at several places,
-// the rules don't say which one starts a pass, so there's an answer for each way of choosing.
-pub fn counts(
-  program: Image,
-  slots: Size,
-  line_words: Size,
-  critical: Size,
-) -> List<Map<Size, Int>> {
+fn Paths.new(program: Image, slots: Size, line_words: Size) -> Paths {
   contents = model.explore_any_depth(program, slots, line_words)
   var paths = Paths { program, slots, line_words, contents }
   paths.reached = paths.run_from([:instruction(program.entry)])
@@ -40,6 +33,25 @@ pub fn counts(
     if place == paths.start(owner) { paths.runs[owner] = paths.run_from([place]) }
   }
 
+  paths
+}
+
+// The addresses that one run of a routine can fetch.
+pub fn critical_path(program: Image, critical: Size) -> List<Int> {
+  Paths.new(program, 1, 1).runs[:routine(critical)].filter_map(place => {
+    if place is :instruction(address) { address } else { none }
+  })
+}
+
+// Returns each line's count, leaving out those of 0. If a loop can be entered at several places,
+// the rules don't say which one starts a pass, so there's an answer for each way of choosing.
+pub fn counts(
+  program: Image,
+  slots: Size,
+  line_words: Size,
+  critical: Size,
+) -> List<Map<Size, Int>> {
+  paths = Paths.new(program, slots, line_words)
   root = Callee.routine(critical)
   steps = Map.of(paths.runs[root].keys(), place => (place, paths.steps(place)))
   var starts: List<Place> = [paths.start(root)]
