@@ -2,6 +2,22 @@
 
 // `numbers` has a bit for each number, and `busy` has one for each of its words that isn't zero.
 pub type Worklist { limit: Size, numbers: List<u64>, busy: List<u64> }
+  claim @numbers.size == @limit / 64 + 1 and @busy.size == @numbers.size / 64 + 1
+  claim every word in 0..@numbers.size {
+    if @numbers[word] != 0 { is_set(@busy, word) }
+  }
+  claim every word in 0..@busy.size * 64 {
+    if is_set(@busy, word) { word < @numbers.size and @numbers[word] != 0 }
+  }
+  claim every number in 0..@numbers.size * 64 {
+    if is_set(@numbers, number) { number < @limit }
+  }
+
+pub spec fn Worklist.has(self, number: Int) -> Bool { is_set(@numbers, number) }
+
+spec fn is_set(words: [u64], position: Int) -> Bool {
+  0 <= position < words.size * 64 and has_bit(words[position / 64], position % 64)
+}
 
 pub fn Worklist.new(limit: Size) -> Worklist {
   words = limit / 64 + 1
@@ -10,16 +26,29 @@ pub fn Worklist.new(limit: Size) -> Worklist {
 
 pub fn Worklist.add(edit self, number: Size) {
   require number < @limit
+  claim every other: Int { @has(other) == (other == number or (old self).has(other)) }
 
   @numbers[number / 64] |= bit(number)
   @busy[number / 64 / 64] |= bit(number / 64)
 }
 
-pub fn Worklist.take_lowest(edit self) -> Size? { @take_lowest_in(0, @limit) }
+pub fn Worklist.take_lowest(edit self) -> Size? {
+  claim every other: Int { @has(other) == (result != other and (old self).has(other)) }
+  claim if result is none {
+    every other: Int { not @has(other) }
+  }
+
+  @take_lowest_in(0, @limit)
+}
 
 // Takes the lowest number in `start..end`.
 pub fn Worklist.take_lowest_in(edit self, start: Size, end: Size) -> Size? {
   require start <= end <= @limit
+  claim @limit == old @limit
+  claim every other: Int { @has(other) == (result != other and (old self).has(other)) }
+  claim if result is none {
+    every other in start..end { not @has(other) }
+  }
 
   var word = start / 64, bits = from_bit(@numbers[word], start)
   if bits == 0 {
@@ -37,11 +66,26 @@ pub fn Worklist.take_lowest_in(edit self, start: Size, end: Size) -> Size? {
 fn bit(position: Size) -> u64 { u64(1) << (position % 64) }
 
 // Clears the word's bits below a position.
-fn from_bit(word: u64, position: Size) -> u64 { word & ~(bit(position) - 1) }
+fn from_bit(word: u64, position: Size) -> u64 {
+  claim every at in 0..64 {
+    has_bit(result, at) == (at >= position % 64 and has_bit(word, at))
+  }
+
+  word & ~(bit(position) - 1)
+}
 
 fn first_set(words: [u64], start: Size) -> Size? {
+  claim if result is some(found) { start <= found and is_set(words, found) }
+  claim every position in start..(result else words.size * 64) { not is_set(words, position) }
+
   for index in start / 64..words.size {
+    invariant every position in start..index * 64 { not is_set(words, position) }
+
     bits = if index == start / 64 { from_bit(words[index], start) } else { words[index] }
+    prove every at in 0..64 {
+      has_bit(bits, at) == (index * 64 + at >= start and is_set(words, index * 64 + at))
+    }
+
     if bits != 0 { return index * 64 + bits.trailing_zeros() }
   }
 
