@@ -44,6 +44,20 @@ pub fn Effect.union(self, other: Effect) -> Effect {
   }
 }
 
+// Whether these paths can do all that the others can.
+pub spec fn Effect.includes(self, other: Effect) -> Bool {
+  opaque
+
+  claim if self == other { result }
+
+  @union(other) == self
+}
+
+pub proof fn includes_is_transitive(most: Effect, more: Effect, least: Effect) {
+  about most.includes(more), more.includes(least)
+  claim if most.includes(more) and more.includes(least) { most.includes(least) }
+}
+
 type Lane = Int where 0 <= it < lane_count
 
 spec fn has(lanes: u64, lane: Lane) -> Bool { (lanes >> lane) & 1 == 1 }

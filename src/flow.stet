@@ -16,13 +16,37 @@ pub data Node { procedure: Size, run: Run? = none, callee: Size? = none }
 // A procedure's nodes are `entry..=exit`. The exit does nothing, and every return leads to it.
 pub data Procedure { entry: Size, exit: Size }
 
-pub data Flow {
-  nodes: List<Node>,  // Apart from recursion, a callee's nodes come before its callers'.
-  procedures: List<Procedure>,
-  main: Size,
-  is_reached: List<Bool>,        // By node.
-  edges: Graph,                  // The steps that can be taken within a procedure.
-  call_sites: List<List<Size>>,  // By procedure: the reached nodes that call it.
+pub type Flow {
+  // Apart from recursion, a callee's nodes come before its callers'.
+  pub readonly nodes: List<Node>,
+  pub readonly procedures: List<Procedure>,
+  pub readonly main: Size,
+  pub readonly is_reached: List<Bool>,        // By node.
+  pub readonly edges: Graph,                  // The steps that can be taken within a procedure.
+  pub readonly call_sites: List<List<Size>>,  // By procedure: the reached nodes that call it.
+  pub readonly node_at: List<Size?>,          // By address: the node that fetches it.
+}
+  claim @is_reached.size == @nodes.size and @edges.node_count == @nodes.size
+  claim @main < @procedures.size and @call_sites.size == @procedures.size
+  claim are_divided(@nodes, @procedures)
+  claim every site in 0..@nodes.size {
+    if @is_reached[site] and @nodes[site].callee is some(callee) {
+      @call_sites.get(callee) is some(sites) and sites.has(site)
+    }
+  }
+
+// Each node is in just one procedure, and only calls one that exists. An exit calls nothing.
+spec fn are_divided(nodes: [Node], procedures: [Procedure]) -> Bool {
+  (every index, procedure in procedures {
+    procedure.entry <= procedure.exit < nodes.size
+      and nodes[procedure.exit].callee is none
+      and every node in procedure.entry..procedure.exit + 1 { nodes[node].procedure == index }
+  })
+    and every index, node in nodes {
+      node.procedure < procedures.size
+        and procedures[node.procedure].entry <= index <= procedures[node.procedure].exit
+        and if node.callee is some(callee) { callee < procedures.size }
+    }
 }
 
 pub fn Flow.new(program: Image, line_words: Length) -> Flow {
@@ -51,10 +75,48 @@ pub fn Flow.new(program: Image, line_words: Length) -> Flow {
     is_reached[from] and draft.completes(from, is_reached)
   })
 
-  Flow { nodes: draft.nodes, procedures: draft.procedures, main, is_reached, edges, call_sites }
+  (nodes, procedures) = (draft.nodes, draft.procedures)
+  if edges.node_count != nodes.size
+      or procedures.size != call_sites.size
+      or not check_division(nodes, procedures) {
+    panic("the procedures don't divide up the nodes")
+  }
+
+  node_at = nodes_by_address(nodes, program.code.size)
+  Flow { nodes, procedures, main, is_reached, edges, call_sites, node_at }
+}
+
+// What `@edges.successors` returns, for claims.
+pub spec fn Flow.successors(self, node: Int) -> [u32] {
+  if not (0 <= node < @edges.node_count) { return [] }
+  (first, end) = (@edges.first_edge(node), @edges.first_edge(node + 1))
+  if first <= end { @edges.targets[first..end] } else { [] }
 }
 
 pub fn Flow.reaches(self, procedure: Size) -> Bool { @is_reached[@procedures[procedure].entry] }
+
+fn check_division(nodes: [Node], procedures: [Procedure]) -> Bool {
+  claim if result { are_divided(nodes, procedures) }
+
+  (every index, procedure in procedures {
+    procedure.entry <= procedure.exit
+      and nodes[procedure.exit].callee is none
+      and every node in procedure.entry..procedure.exit + 1 { nodes[node].procedure == index }
+  })
+    and every index, node in nodes {
+      procedures[node.procedure].entry <= index <= procedures[node.procedure].exit
+        and (node.callee is not some(callee) or callee < procedures.size)
+    }
+}
+
+fn nodes_by_address(nodes: [Node], size: Size) -> List<Size?> {
+  var node_at: List<Size?> = List.filled(size, none)
+  for index, node in nodes {
+    if node.run is some(run) { node_at[run.start..run.start + run.size].fill(index) }
+  }
+
+  node_at
+}
 
 fn callee_of(program: Image, address: Address) -> Size? {
   instruction = program.code[address]
@@ -144,6 +206,8 @@ fn Draft.completes(self, node: Size, is_reached: [Bool]) -> Bool {
 }
 
 fn Draft.reached_from(self, main: Size) -> List<Bool> {
+  claim result.size == @nodes.size and main < @procedures.size
+
   var is_reached = List.filled(@nodes.size, false)
   var waiting = List.filled(@procedures.size, List<Size>())  // Calls not yet seen to return.
   var pending: List<Size> = [@procedures[main].entry]

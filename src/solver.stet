@@ -4,6 +4,8 @@
 // of its nodes. The effect at the exit stands for any call of it. Going down from main, it then
 // finds the state at each entry. So a return only ever leads back to its own call, even in
 // recursion, and the answer covers exactly the paths on which calls and returns match.
+part proofs/solver
+
 import ./batch { Touch }
 import ./effect { Effect, no_paths, nothing }
 import ./flow { Flow }
@@ -20,8 +22,43 @@ pub type Solver {
   fetches: List<Effect>,    // By node: its own fetch.
   due: Worklist,
 }
+  claim @is_involved.size == @flow.procedures.size and @at_entry.size == @flow.procedures.size
+  claim @within.size == @flow.nodes.size and @fetches.size == @flow.nodes.size
+  claim every procedure in @flow.procedures { @within[procedure.entry].includes(nothing) }
+  claim every index, is_involved in @is_involved {
+    if is_involved {
+      @involved.has(index)
+    } else {
+      index == @flow.main or @at_entry[index] == no_paths
+    }
+  }
+  claim every index, node in @flow.nodes {
+    @is_involved[node.procedure]
+      or (@within[index].includes(nothing) and @fetches[index] == nothing)
+  }
+
+pub spec fn Solver.is_for(self, flow: Flow) -> Bool { identical(@flow, flow) }
+
+// Nothing is left to pass on, along any edge or into any call.
+pub spec fn Solver.is_solved(self) -> Bool {
+  @at_entry[@flow.main].includes(effect.reset)
+    and @involves_callers()
+    and every index in 0..@flow.nodes.size { @has_passed_on(index) and @has_passed_in(index) }
+}
+
+// The effect of a node's last touch.
+pub spec fn touched(touches: [Touch], node: Int) -> Effect {
+  last = touches.last() else return nothing
+  if last.node == node {
+    effect.fetch(last.own, last.rivals)
+  } else {
+    touched(touches[..touches.size - 1], node)
+  }
+}
 
 pub fn Solver.new(flow: Flow) -> Solver {
+  claim result.is_for(flow)
+
   Solver {
     flow,
     involved: [],
@@ -35,18 +72,19 @@ pub fn Solver.new(flow: Flow) -> Solver {
 
 // Replaces the last batch's solution with this one's.
 pub fn Solver.solve(edit self, touches: [Touch]) {
+  claim identical(@flow, old @flow) and @is_solved()
+  claim every node, fetch in @fetches { fetch == touched(touches, node) }
+
   @forget()
-  for touch in touches {
-    @fetches[touch.node] = effect.fetch(touch.own, touch.rivals)
+  for done, touch in touches {
+    invariant identical(@flow, old @flow) and @is_unswept()
+    invariant every node, fetch in @fetches { fetch == touched(touches[..done], node) }
+
     @involve(@flow.nodes[touch.node].procedure)
+    @fetches[touch.node] = effect.fetch(touch.own, touch.rivals)
   }
 
-  var next = 0
-  while next < @involved.size {
-    for site in @flow.call_sites[@involved[next]] { @involve(@flow.nodes[site].procedure) }
-    next += 1
-  }
-
+  @involve_callers()
   @solve_within_procedures()
   @solve_entries()
 }
@@ -63,6 +101,9 @@ pub fn Solver.before(self, node: Size) -> Effect {
 pub fn Solver.after_fetch(self, node: Size) -> Effect { @before(node).then(@fetches[node]) }
 
 fn Solver.forget(edit self) {
+  claim identical(@flow, old @flow)
+  claim every is_involved in @is_involved { not is_involved }
+
   for index in @involved {
     procedure = @flow.procedures[index]
     @is_involved[index] = false
@@ -75,6 +116,14 @@ fn Solver.forget(edit self) {
 }
 
 fn Solver.involve(edit self, index: Size) {
+  proved require @is_unswept()
+  claim @is_unswept() and @is_involved[index]
+  claim identical(@flow, old @flow) and @fetches == old @fetches
+  claim @involved == old @involved or @involved == old @involved + [index]
+  claim every other, was in old @is_involved {
+    if was { @is_involved[other] }
+  }
+
   if @is_involved[index] { return }
   @is_involved[index] = true
   @involved.push(index)
@@ -84,42 +133,114 @@ fn Solver.involve(edit self, index: Size) {
   @due.add(procedure.entry)
 }
 
+fn Solver.involve_callers(edit self) {
+  proved require @is_unswept()
+  claim @is_unswept() and @involves_callers()
+  claim identical(@flow, old @flow) and @fetches == old @fetches
+
+  var next = 0
+  while next < @involved.size {
+    invariant @is_unswept() and identical(@flow, old @flow) and @fetches == old @fetches
+    invariant 0 <= next <= @involved.size
+    invariant every site, node in @flow.nodes {
+      if @flow.is_reached[site] and node.callee is some(callee) and @involved[..next].has(callee) {
+        @is_involved[node.procedure]
+      }
+    }
+
+    for site in @flow.call_sites[@involved[next]] { @involve(@flow.nodes[site].procedure) }
+    next += 1
+  }
+}
+
 // A node is only due once some path reaches it, as `Effect.then` needs.
 //
 // Each sweep goes on to the end of its procedure before it follows a jump back. Then a node is
 // revisited once for the news from all such jumps, and not once for each.
 fn Solver.solve_within_procedures(edit self) {
+  proved require @is_unswept()
+  claim every index in 0..@flow.nodes.size { @has_passed_on(index) }
+  claim identical(self, Solver { ..old self, within: @within, due: @due })
+
   var sweep_start = 0, sweep_end = 0
   while (@due.take_lowest_in(sweep_start, sweep_end) else @due.take_lowest()) is some(index) {
-    node = @flow.nodes[index]
-    exit = @flow.procedures[node.procedure].exit
-    (sweep_start, sweep_end) = (index + 1, exit + 1)
+    invariant every each in 0..@flow.nodes.size { @is_waiting(each) or @has_passed_on(each) }
 
-    var after = @within[index].then(@fetches[index])
-    if node.callee is some(callee) { after = after.then(@within[@flow.procedures[callee].exit]) }
+    (sweep_start, sweep_end) = (index + 1, @flow.procedures[@flow.nodes[index].procedure].exit + 1)
+    spec earlier = self
+    @visit(index)
+    prove every each in 0..@flow.nodes.size { @is_waiting(each) or @has_passed_on(each) } by {
+      prove @within[each] == earlier.within[each]
+      prove @after(each) == earlier.after(each)
+      prove earlier.has_paths(each, @after(each)) or each == index
+    }
+  }
+}
 
-    for next in @flow.edges.successors(index) {
-      if merge(edit @within[next], after) { @due.add(next) }
+fn Solver.visit(edit self, index: Size) {
+  claim identical(self, Solver { ..old self, within: @within, due: @due })
+  claim @has_grown_from(old self)
+  claim index < @flow.nodes.size and @has_paths(index, (old self).after(index))
+  claim every site, node in @flow.nodes {
+    if @flow.is_reached[site]
+        and node.callee is some(callee)
+        and @flow.procedures[callee].exit == index {
+      @within[site] == no_paths or @due.has(site)
+    }
+  }
+
+  node = @flow.nodes[index]
+  var after = @within[index].then(@fetches[index])
+  if node.callee is some(callee) { after = after.then(@within[@flow.procedures[callee].exit]) }
+
+  for done, next in @flow.edges.successors(index) {
+    invariant @has_grown_from(old self)
+    invariant every earlier in @flow.successors(index)[..done] {
+      earlier < @within.size and @within[earlier].includes(after)
     }
 
-    // In recursion, callers may already have used an earlier effect of this procedure.
-    if index == exit {
-      for site in @flow.call_sites[node.procedure] {
-        if @within[site] != no_paths { @due.add(site) }
+    if merge(edit @within[next], after) { @due.add(next) }
+  }
+
+  // In recursion, callers may already have used an earlier effect of this procedure.
+  if index == @flow.procedures[node.procedure].exit {
+    for done, site in @flow.call_sites[node.procedure] {
+      invariant @has_grown_from(old self)
+      invariant every earlier in @flow.call_sites[node.procedure][..done] {
+        earlier < @within.size and (@within[earlier] == no_paths or @due.has(earlier))
       }
+
+      if @within[site] != no_paths { @due.add(site) }
     }
   }
 }
 
 // Here the worklist holds entry nodes, counted from the last node so that callers come first.
 fn Solver.solve_entries(edit self) {
+  proved require every index, entered in @at_entry { index == @flow.main or entered == no_paths }
+  claim @at_entry[@flow.main].includes(effect.reset)
+  claim every site in 0..@flow.nodes.size { @has_passed_in(site) }
+  claim identical(self, Solver { ..old self, at_entry: @at_entry, due: @due })
+
   last = @flow.nodes.size - 1
   @at_entry[@flow.main] = effect.reset
   @due.add(last - @flow.procedures[@flow.main].entry)
 
   while @due.take_lowest() is some(from_last) {
+    invariant @at_entry[@flow.main].includes(effect.reset)
+    invariant every site, node in @flow.nodes {
+      @due.has(last - @flow.procedures[node.procedure].entry) or @has_passed_in(site)
+    }
+
     caller = @flow.procedures[@flow.nodes[last - from_last].procedure]
     for site in caller.entry..caller.exit {
+      invariant @at_entry[@flow.main].includes(effect.reset)
+      invariant every other, node in @flow.nodes {
+        site <= other < caller.exit
+          or @due.has(last - @flow.procedures[node.procedure].entry)
+          or @has_passed_in(other)
+      }
+
       callee = @flow.nodes[site].callee else continue
       if not @is_involved[callee] or not @flow.is_reached[site] { continue }
       state = @after_fetch(site)
@@ -130,6 +251,8 @@ fn Solver.solve_entries(edit self) {
 
 // Returns whether that added anything.
 fn merge(edit known: Effect, found: Effect) -> Bool {
+  claim known.includes(old known) and known.includes(found) and result == (known != old known)
+
   merged = known.union(found)
   replace(edit known, merged) != merged
 }
