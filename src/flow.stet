@@ -3,6 +3,7 @@
 // A procedure is a routine or a dispatch table, which acts as a routine that fetches nothing and
 // calls one of its entries. Routines keep their indexes, and the tables are numbered after them.
 import graph { Graph }
+import ./flow_check
 import ./image { Image, Length, Routine }
 import ./isa { Address }
 
@@ -50,6 +51,8 @@ spec fn are_divided(nodes: [Node], procedures: [Procedure]) -> Bool {
 }
 
 pub fn Flow.new(program: Image, line_words: Length) -> Flow {
+  claim flow_check.follows(result, program, line_words)
+
   calls = call_graph(program)
   var draft = Draft { procedures: List.filled(calls.node_count, Procedure { entry: 0, exit: 0 }) }
   for procedure in calls.strongly_connected_components().order {
@@ -83,7 +86,9 @@ pub fn Flow.new(program: Image, line_words: Length) -> Flow {
   }
 
   node_at = nodes_by_address(nodes, program.code.size)
-  Flow { nodes, procedures, main, is_reached, edges, call_sites, node_at }
+  flow = Flow { nodes, procedures, main, is_reached, edges, call_sites, node_at }
+  if not flow_check.follows(flow, program, line_words) { panic("the flow isn't the program's") }
+  flow
 }
 
 // What `@edges.successors` returns, for claims.
@@ -91,6 +96,14 @@ pub spec fn Flow.successors(self, node: Int) -> [u32] {
   if not (0 <= node < @edges.node_count) { return [] }
   (first, end) = (@edges.first_edge(node), @edges.first_edge(node + 1))
   if first <= end { @edges.targets[first..end] } else { [] }
+}
+
+pub fn Flow.has_edge(self, from: Size, to: Size) -> Bool {
+  claim never panics
+  claim result == @successors(from).any(next => next == to)
+
+  if from >= @edges.node_count { return false }
+  any index in @edges.first_edge(from)..@edges.first_edge(from + 1) { @edges.targets[index] == to }
 }
 
 pub fn Flow.reaches(self, procedure: Size) -> Bool { @is_reached[@procedures[procedure].entry] }
