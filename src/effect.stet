@@ -58,12 +58,12 @@ pub proof fn includes_is_transitive(most: Effect, more: Effect, least: Effect) {
   claim if most.includes(more) and more.includes(least) { most.includes(least) }
 }
 
-type Lane = Int where 0 <= it < lane_count
+pub type Lane = Int where 0 <= it < lane_count
 
-spec fn has(lanes: u64, lane: Lane) -> Bool { (lanes >> lane) & 1 == 1 }
+pub spec fn has(lanes: u64, lane: Lane) -> Bool { (lanes >> lane) & 1 == 1 }
 
 // The meaning of an Effect: whether some path takes a line from one state to the other.
-spec fn can_take(effect: Effect, lane: Lane, was_present: Bool, is_present: Bool) -> Bool {
+pub spec fn can_take(effect: Effect, lane: Lane, was_present: Bool, is_present: Bool) -> Bool {
   has(if is_present { effect.loads } else { effect.evicts }, lane)
     or (has(effect.keeps, lane) and was_present == is_present)
 }
@@ -86,4 +86,15 @@ pub proof fn then_follows_paths(first: Effect, next: Effect, lane: Lane, was: Bo
 pub proof fn union_keeps_every_path(one: Effect, other: Effect, lane: Lane, was: Bool, now: Bool) {
   claim can_take(one.union(other), lane, was, now)
     == (can_take(one, lane, was, now) or can_take(other, lane, was, now))
+}
+
+pub proof fn includes_keeps_every_path(
+  more: Effect,
+  less: Effect,
+  lane: Lane,
+  was: Bool,
+  now: Bool,
+) {
+  require more.includes(less), can_take(less, lane, was, now)
+  claim can_take(more, lane, was, now) and more != no_paths
 }

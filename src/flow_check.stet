@@ -17,7 +17,7 @@ pub fn follows(flow: Flow, program: Image, line_words: Length) -> Bool {
     and every table in 0..program.tables.size { follows_table(flow, program, table) }
 }
 
-fn follows_instruction(flow: Flow, program: Image, line_words: Length, address: Int) -> Bool {
+pub fn follows_instruction(flow: Flow, program: Image, line_words: Length, address: Int) -> Bool {
   some(some(index)) = flow.node_at.get(address) else return true
   node = flow.nodes.get(index) else return false
   run = node.run else return false
@@ -51,7 +51,7 @@ fn follows_instruction(flow: Flow, program: Image, line_words: Length, address: 
 }
 
 // A table that's reached fetches nothing, calls each of its entries, and returns if they do.
-fn follows_table(flow: Flow, program: Image, table: Int) -> Bool {
+pub fn follows_table(flow: Flow, program: Image, table: Int) -> Bool {
   claim if result
       and flow.procedures.get(program.routines.size + table) is some(procedure)
       and flow.is_reached[procedure.entry] {
@@ -88,7 +88,7 @@ fn follows_table(flow: Flow, program: Image, table: Int) -> Bool {
   targets.all(target => called.has(target))
 }
 
-fn calls_from_table(flow: Flow, table: Procedure, site: Size, target: Int) -> Bool {
+pub fn calls_from_table(flow: Flow, table: Procedure, site: Size, target: Int) -> Bool {
   follows_on(flow, table.entry, site)
     and flow.nodes[site].run is none
     and flow.nodes[site].callee is some(callee)
@@ -97,28 +97,28 @@ fn calls_from_table(flow: Flow, table: Procedure, site: Size, target: Int) -> Bo
 }
 
 // The procedure's entry is reached, and begins with the address.
-fn enters(flow: Flow, procedure: Size, address: Int) -> Bool {
+pub fn enters(flow: Flow, procedure: Size, address: Int) -> Bool {
   flow.procedures.get(procedure) is some(found)
     and begins_at(flow, found.entry, address)
     and flow.is_reached[found.entry]
 }
 
-fn returns(flow: Flow, procedure: Size) -> Bool {
+pub fn returns(flow: Flow, procedure: Size) -> Bool {
   flow.procedures.get(procedure) is some(found) and flow.is_reached[found.exit]
 }
 
-fn begins_at(flow: Flow, node: Size, address: Int) -> Bool {
+pub fn begins_at(flow: Flow, node: Size, address: Int) -> Bool {
   flow.node_at.get(address) == some(some(node)) and flow.nodes.get(node)?.run?.start == address
 }
 
 // There's a step to the node that begins with the address.
-fn steps_to(flow: Flow, from: Size, address: Int) -> Bool {
+pub fn steps_to(flow: Flow, from: Size, address: Int) -> Bool {
   flow.node_at.get(address) is some(some(to))
     and begins_at(flow, to, address)
     and steps(flow, from, to)
 }
 
-fn steps(flow: Flow, from: Size, to: Size) -> Bool {
+pub fn steps(flow: Flow, from: Size, to: Size) -> Bool {
   follows_on(flow, from, to) and flow.has_edge(from, to)
 }
 

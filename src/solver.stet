@@ -4,11 +4,17 @@
 // of its nodes. The effect at the exit stands for any call of it. Going down from main, it then
 // finds the state at each entry. So a return only ever leads back to its own call, even in
 // recursion, and the answer covers exactly the paths on which calls and returns match.
-part proofs/solver
+part proofs/solver, proofs/coverage
 
-import ./batch { Touch }
-import ./effect { Effect, no_paths, nothing }
-import ./flow { Flow }
+import ./batch { Shape, Touch }
+import ./effect { Effect, Lane, can_take, no_paths, nothing }
+import ./flow { Flow, Node }
+import ./flow_check {
+  begins_at, calls_from_table, follows, follows_instruction, follows_table, starts_node,
+}
+import ./image { Image }
+import ./isa { Address }
+import ./paths { is_cached, leads_to, stack_after }
 import ./worklist { Worklist }
 
 // A procedure is involved in a batch if it, or anything that it calls, has one of the touches. The
@@ -24,6 +30,7 @@ pub type Solver {
 }
   claim @is_involved.size == @flow.procedures.size and @at_entry.size == @flow.procedures.size
   claim @within.size == @flow.nodes.size and @fetches.size == @flow.nodes.size
+  claim every entered in @at_entry { entered.keeps == 0 }  // Its paths all begin with a reset.
   claim every procedure in @flow.procedures { @within[procedure.entry].includes(nothing) }
   claim every index, is_involved in @is_involved {
     if is_involved {
