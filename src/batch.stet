@@ -1,4 +1,6 @@
 // Maps fetches to cache lines and slots, and deals the lines out in batches of 64 lanes.
+part proofs/batch
+
 import ./effect { lane_count }
 import ./flow { Flow }
 import ./image { Length }
@@ -20,8 +22,17 @@ pub fn sort(edit accesses: [Access]) {
 
 // Returns the fetches that can be reached, sorted.
 pub fn accesses_of(flow: Flow, shape: Shape) -> List<Access> {
+  claim is_sorted(result) and are_accesses_of(result, flow, shape)
+
   var accesses = List<Access>()
   for index, node in flow.nodes {
+    invariant every access in accesses { is_access_of(access, flow, shape) }
+    invariant every earlier in 0..index {
+      if flow.is_reached[earlier] and flow.nodes[earlier].run is not none {
+        any access in accesses { access.node == earlier }
+      }
+    }
+
     run = node.run else continue
     line = shape.line_of(run.start)
     if flow.is_reached[index] {
@@ -38,7 +49,11 @@ pub fn accesses_of(flow: Flow, shape: Shape) -> List<Access> {
 pub data Touch { node: Size, own: u64, rivals: u64 }
 
 // `lines` is by lane. `touches` has every fetch in any of their slots.
-pub data Batch { lines: List<Size> = [], touches: List<Touch> = [] }
+pub data Batch {
+  lines: List<Size> = [],
+  touches: List<Touch> = [],
+  lanes: ProofOnly<List<Access>> = proof_only([]),  // An access of each line.
+}
 
 // Calls `visit` with each lane that's set.
 pub fn each_lane(lanes: u64, visit: fn(Size)) {
@@ -55,33 +70,111 @@ pub fn each_lane(lanes: u64, visit: fn(Size)) {
 // one batch.
 pub fn each_batch(accesses: [Access], is_wanted: fn(Access) -> Bool, visit: fn(Batch)) {
   var wanted = accesses.filter(is_wanted), batch = Batch {}
+  spec repeated = wanted
   wanted.dedup_by(access => access.line)
+  proof if is_sorted(accesses) { deduping_leaves_no_ties(repeated) }
   for lanes in wanted.chunks(lane_count) {
-    batch.lines = lanes.map(access => access.line)
-    batch.touches.clear()
-    var first = 0
-    while first < lanes.size {
-      end = lanes.partition_point(access => access.slot <= lanes[first].slot)
-      batch.add_slot(in_slot(accesses, lanes[first].slot), first, end)
-      first = end
-    }
-
+    batch.fill(accesses, lanes)
+    prove if is_sorted(accesses) { batch.is_right(accesses) }
     visit(batch)
   }
 }
 
+fn Batch.fill(edit self, accesses: [Access], lanes: [Access]) {
+  require lanes.size <= lane_count
+  claim if is_sorted(accesses)
+      and is_ascending(lanes)
+      and (every lane in lanes { accesses.has(lane) }) {
+    @is_right(accesses)
+  }
+
+  @lines = lanes.map(access => access.line)
+  @lanes = proof_only(lanes)
+  @touches.clear()
+  var first = 0
+  while first < lanes.size {
+    invariant 0 <= first <= lanes.size
+      and @lanes == lanes
+      and @lines == lanes.map(access => access.line)
+    invariant if is_sorted(accesses) and is_ascending(lanes) {
+      @has_right_touches(accesses)
+        and (first == 0 or first == lanes.size or lanes[first - 1].slot < lanes[first].slot)
+        and every lane in 0..first { @has_slot(accesses, lanes[lane].slot) }
+    }
+
+    end = lanes.partition_point(access => access.slot <= lanes[first].slot)
+    @add_slot(in_slot(accesses, lanes[first].slot), first, end)
+    first = end
+  }
+}
+
 fn in_slot(accesses: [Access], slot: Size) -> [Access] {
+  claim if is_sorted(accesses) {
+    is_sorted(result)
+      and (every access in result { access.slot == slot and accesses.has(access) })
+      and every access in accesses {
+        if access.slot == slot { result.has(access) }
+      }
+  }
+
   rest = accesses[accesses.partition_point(access => access.slot < slot)..]
   rest[..rest.partition_point(access => access.slot == slot)]
 }
 
 // Adds the accesses of the slot whose lines have the lanes `first..end`.
 fn Batch.add_slot(edit self, accesses: [Access], first: Size, end: Size) {
+  claim @lines == old @lines and @lanes == old @lanes
+  claim @touches.size == (old @touches).size + accesses.size
+    and (old @touches).is_prefix_of(@touches)
+  spec is_slot = first < end and (old self).is_slot(accesses, first, end)
+  claim every index, access in accesses {
+    @touches[(old @touches).size + index].node == access.node
+  }
+
+  claim if is_slot {
+    every index, access in accesses {
+      is_touch_of(@touches[(old @touches).size + index], access, @lanes)
+    }
+  }
+
   slot_lanes = (~u64(0) >> (lane_count - (end - first))) << first
+  prove if first < end <= lane_count {
+    every each in 0..lane_count { has_bit(slot_lanes, each) == (first <= each < end) }
+  }
+
   var lane = first
-  for access in accesses {
-    while lane < end and @lines[lane] < access.line { lane += 1 }
+  for done, access in accesses {
+    invariant @lines == old @lines and @lanes == old @lanes
+    invariant @touches.size == (old @touches).size + done and (old @touches).is_prefix_of(@touches)
+    invariant every index in 0..done {
+      @touches[(old @touches).size + index].node == accesses[index].node
+    }
+
+    invariant if is_slot {
+      first <= lane <= end
+        and (lane == first or (done > 0 and @lines[lane - 1] < accesses[done - 1].line))
+        and every index in 0..done {
+          is_touch_of(@touches[(old @touches).size + index], accesses[index], @lanes)
+        }
+    }
+
+    while lane < end and @lines[lane] < access.line {
+      invariant if is_slot {
+        first <= lane <= end and (lane == first or @lines[lane - 1] < access.line)
+      }
+
+      lane += 1
+    }
+
     own = if lane < end and @lines[lane] == access.line { u64(1) << lane } else { 0 }
-    @touches.push(Touch { node: access.node, own, rivals: slot_lanes & ~own })
+    prove if is_slot {
+      every each in 0..lane_count {
+        has_bit(own, each) == (first <= each < end and @lines[each] == access.line)
+      }
+    }
+
+    touch = Touch { node: access.node, own, rivals: slot_lanes & ~own }
+    prove if is_slot { is_touch_of(touch, access, @lanes) }
+    @touches.push(touch)
   }
 }
