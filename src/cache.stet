@@ -1,9 +1,14 @@
 // What must and may be in the cache at each instruction, and what that means for its fetch.
-import ./batch { Access, Shape, Touch }
-import ./effect { Effect }
+part proofs/cache
+
+import ./batch { Access, Batch, Shape, Touch, are_accesses_of, is_sorted, is_touch_of }
+import ./effect { Effect, Lane }
 import ./flow { Flow }
+import ./flow_check { follows }
+import ./image { Image }
 import ./isa { Address }
-import ./solver { Solver }
+import ./paths { is_cached, leads_to }
+import ./solver { Solver, Watch, no_path_is_missed, touched }
 
 pub table Verdict | label: Str {
   hit             | "certain hit"
@@ -20,39 +25,78 @@ fn verdict_for(state: Effect, own: u64) -> Verdict {
   if state.evicts & own == 0 { :hit } else if state.loads & own == 0 { :miss } else { :unknown }
 }
 
-// Gives the verdict on each wanted access, and on any others in the same lines.
-pub fn each_verdict(
+// Returns the verdict on each node's fetch. It's only worked out for the wanted accesses and any
+// others in the same lines, and the rest are left as unknown.
+pub fn verdicts_by_node(
   flow: Flow,
   accesses: [Access],
   is_wanted: fn(Access) -> Bool,
-  visit: fn(Size, Verdict),
-) {
-  var solver = Solver.new(flow)
+) -> List<Verdict> {
+  claim result.size == flow.nodes.size
+  claim every node, verdict in result { is_sound(flow, accesses, node, verdict) }
+
+  var verdicts = List.filled(flow.nodes.size, Verdict.unknown), solver = Solver.new(flow)
   batch.each_batch(accesses, is_wanted, lanes => {
+    invariant solver.is_for(flow) and verdicts.size == flow.nodes.size
+    invariant every node, verdict in verdicts { is_sound(flow, accesses, node, verdict) }
+
     solver.solve(lanes.touches)
     for touch in lanes.touches {
-      if touch.own != 0 {
-        visit(touch.node, verdict_for(solver.before(touch.node), touch.own))
-      }
+      invariant verdicts.size == flow.nodes.size
+      invariant every node, verdict in verdicts { is_sound(flow, accesses, node, verdict) }
+
+      if touch.own == 0 { continue }
+      state = solver.before(touch.node)
+      proof verdict_is_sound(solver, flow, accesses, lanes, touch, state)
+      verdicts[touch.node] = verdict_for(state, touch.own)
     }
   })
+
+  verdicts
 }
 
-// Returns the verdict for each address of the code, which has `size` words.
-pub fn classify(flow: Flow, shape: Shape, size: Size) -> List<Verdict> {
-  var verdicts = List.filled(size, Verdict.unreached)
-  each_verdict(
-    flow,
-    batch.accesses_of(flow, shape),
-    _ => true,
-    (node, verdict) => {
-      run = flow.nodes[node].run else panic("an access is a node with a run")
-      verdicts[run.start] = verdict
+// Whether no path to the address contradicts the verdict.
+pub spec fn holds(verdict: Verdict, program: Image, shape: Shape, address: Address) -> Bool {
+  every path: List<Address> {
+    if leads_to(program, path, address) {
+      match verdict {
+        :hit => is_cached(shape, path, address / shape.line_words)
+        :miss => not is_cached(shape, path, address / shape.line_words)
+        :unknown => true
+        :unreached => false
+      }
+    }
+  }
+}
 
-      // The rest of the run is in the line that was just fetched.
-      verdicts[run.start + 1..run.start + run.size].fill(:hit)
-    },
-  )
+// Returns the verdict for each address of the code.
+pub fn classify(program: Image, shape: Shape) -> List<Verdict> {
+  // A certain hit is present on every path, a certain miss on none, and no path reaches code that's
+  // called never fetched.
+  claim result.size == program.code.size
+  claim every address, verdict in result { holds(verdict, program, shape, address) }
+
+  flow = Flow.new(program, shape.line_words)
+  accesses = batch.accesses_of(flow, shape)
+  by_node = verdicts_by_node(flow, accesses, _ => true)
+
+  var verdicts = List<Verdict>()
+  for address, fetcher in flow.node_at {
+    invariant verdicts.size == address
+    invariant every earlier, verdict in verdicts { holds(verdict, program, shape, earlier) }
+
+    verdict = match fetcher {
+      some(node) if flow.is_reached[node] => {
+        // The rest of a run is in the line that was just fetched.
+        if flow_check.begins_at(flow, node, address) { by_node[node] } else { :hit }
+      }
+      else => :unreached
+    }
+
+    proof flow_decides_the_rest(flow, program, shape, address)
+    prove holds(verdict, program, shape, address)
+    verdicts.push(verdict)
+  }
 
   verdicts
 }

@@ -1,12 +1,12 @@
 import random
 import ./helpers { assembled, random_program, random_shape }
-import ./image { Image, Length }
+import ./image { Length }
 import ./model
 
 // One letter for each address: H is a certain hit, M a certain miss, and a dot is never fetched.
 fn letters(source: Str, slots: Length, line_words: Length) -> Text {
   program = assembled(source)
-  verdicts = classify(Flow.new(program, line_words), Shape { slots, line_words }, program.code.size)
+  verdicts = classify(program, Shape { slots, line_words })
   verdicts
     .map(verdict => match verdict {
       :hit => "H"
@@ -74,7 +74,7 @@ fn sightings(contents: model.Contents, shape: Shape) -> List<(Bool, Bool)> {
 
 // The same two, as the verdicts have them.
 fn predictions(program: Image, shape: Shape) -> List<(Bool, Bool)> {
-  verdicts = classify(Flow.new(program, shape.line_words), shape, program.code.size)
+  verdicts = classify(program, shape)
   verdicts.map(verdict => match verdict {
     :hit => (true, false)
     :miss => (false, true)

@@ -109,7 +109,7 @@ fn question_for(program: Image, geometry: Cache, focus: Focus) -> Question {
 fn analyze(program: Image, geometry: Cache, focus: Focus, options: Analyze) -> Text {
   question = question_for(program, geometry, focus)
   found = Survey.new(program, question)
-  verdicts = cache.classify(found.flow, question.shape, program.code.size)
+  verdicts = cache.classify(program, question.shape)
   fetches = if options.listing {
     report.listing(program, question.shape, verdicts)
   } else {

@@ -14,16 +14,10 @@ import ./flow { Flow }
 pub data Misses { possible: List<Access>, by_line: Map<Size, Int>, total: Int }
 
 pub fn count(flow: Flow, path: CriticalPath, accesses: [Access]) -> Misses {
-  var can_miss = List.filled(flow.nodes.size, false)
-  cache.each_verdict(
-    flow,
-    accesses,
-    access => path.has(access.node),
-    (node, verdict) => { can_miss[node] = path.has(node) and verdict != :hit },
-  )
+  verdicts = cache.verdicts_by_node(flow, accesses, access => path.has(access.node))
 
   // A certain hit evicts nothing, so only these can be each other's rivals.
-  possible = accesses.filter(access => can_miss[access.node])
+  possible = accesses.filter(access => path.has(access.node) and verdicts[access.node] != :hit)
   var by_line = Map<Size, Int>(), total = 0
   var scopes = List.filled(path.scope_count, Usage {})
   batch.each_batch(

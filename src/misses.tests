@@ -135,7 +135,7 @@ test "a steady program's line misses just as it's counted, if no fetch of it is 
   misses = counted(program, shape)
   real = times_by_line(emulator.run(program, shape.slots, shape.line_words).missed, shape)
 
-  verdicts = cache.classify(Flow.new(program, shape.line_words), shape, program.code.size)
+  verdicts = cache.classify(program, shape)
   for line, fetches in verdicts.chunks(shape.line_words).list() {
     if not fetches.has(:unknown) { expect misses.by_line.get(line) == real.get(line) }
   }

@@ -53,8 +53,20 @@ pub spec fn Solver.is_solved(self) -> Bool {
     and every index in 0..@flow.nodes.size { @has_passed_on(index) and @has_passed_in(index) }
 }
 
+pub spec fn Solver.fetches_by(self, touches: [Touch]) -> Bool {
+  every node, fetch in @fetches { fetch == touched(touches, node) }
+}
+
 // The effect of a node's last touch.
 pub spec fn touched(touches: [Touch], node: Int) -> Effect {
+  claim if any touch in touches { touch.node == node } {
+    any touch in touches {
+      touch.node == node and result == effect.fetch(touch.own, touch.rivals)
+    }
+  } else {
+    result == nothing
+  }
+
   last = touches.last() else return nothing
   if last.node == node {
     effect.fetch(last.own, last.rivals)
@@ -80,7 +92,7 @@ pub fn Solver.new(flow: Flow) -> Solver {
 // Replaces the last batch's solution with this one's.
 pub fn Solver.solve(edit self, touches: [Touch]) {
   claim identical(@flow, old @flow) and @is_solved()
-  claim every node, fetch in @fetches { fetch == touched(touches, node) }
+  claim @fetches_by(touches)
 
   @forget()
   for done, touch in touches {
