@@ -104,25 +104,61 @@ pub fn classify(program: Image, shape: Shape) -> List<Verdict> {
 // A line that's present on some path. If it's certain, it's present on every path.
 pub data Resident { line: Size, is_certain: Bool }
 
+pub spec fn is_always_cached(program: Image, shape: Shape, address: Address, line: Size) -> Bool {
+  every path: List<Address> {
+    if leads_to(program, path, address) { is_cached(shape, path, line) }
+  }
+}
+
 // Returns the lines that may be cached just before an address is fetched, sorted by slot and then
 // by line, or none if it never is.
-pub fn residents_at(flow: Flow, shape: Shape, address: Address) -> List<Resident>? {
-  node = try flow.nodes.find_where(each => {
-    each.run is some(run) and run.start <= address < run.start + run.size
-  })
+pub fn residents_at(program: Image, shape: Shape, address: Address) -> List<Resident>? {
+  // A line that must be cached is present on every path.
+  claim if result is some(residents) {
+    every resident in residents {
+      if resident.is_certain { is_always_cached(program, shape, address, resident.line) }
+    }
+  } else {
+    holds(:unreached, program, shape, address)
+  }
 
+  flow = Flow.new(program, shape.line_words)
+  proof flow_decides_the_rest(flow, program, shape, address)
+  some(some(node)) = flow.node_at.get(address) else return none
   if not flow.is_reached[node] { return none }
-  is_first = flow.nodes[node].run?.start == address
+  is_first = flow_check.begins_at(flow, node, address)
 
+  accesses = batch.accesses_of(flow, shape)
   var solver = Solver.new(flow), residents = List<Resident>()
   batch.each_batch(
-    batch.accesses_of(flow, shape),
+    accesses,
     _ => true,
     lanes => {
+      invariant solver.is_for(flow)
+      invariant every resident in residents {
+        if resident.is_certain { is_always_cached(program, shape, address, resident.line) }
+      }
+
       // An empty touch involves the node's procedure. A real one comes later, and replaces it.
-      solver.solve([Touch { node, own: 0, rivals: 0 }] + lanes.touches)
+      empty = Touch { node, own: 0, rivals: 0 }
+      solver.solve([empty] + lanes.touches)
+      prove solver.fetches_by(lanes.touches) by {
+        prove every index in 0..flow.nodes.size {
+          touched([empty] + lanes.touches, index) == touched(lanes.touches, index)
+        } by {
+          an_empty_touch_does_nothing(empty, lanes.touches, index)
+        }
+      }
+
       state = if is_first { solver.before(node) } else { solver.after_fetch(node) }
       for lane, line in lanes.lines {
+        invariant every resident in residents {
+          if resident.is_certain { is_always_cached(program, shape, address, resident.line) }
+        }
+
+        proof state_has_every_path(
+          solver, program, shape, flow, accesses, lanes, lane, state, address,
+        )
         if (state.loads >> lane) & 1 == 1 {
           residents.push(Resident { line, is_certain: (state.evicts >> lane) & 1 == 0 })
         }

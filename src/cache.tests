@@ -53,14 +53,13 @@ test "any entry of a table may evict the caller" {
 
 test "what must and may be cached" {
   program = assembled("routine main|jz r0 skip|call f|skip:|nop|halt|routine f|ret|ret")
-  flow = Flow.new(program, 2)
   shape = Shape { slots: 2, line_words: 2 }
   either = [Resident { line: 0, is_certain: false }, Resident { line: 2, is_certain: false }]
 
-  expect residents_at(flow, shape, 0) == List<Resident>()
-  expect residents_at(flow, shape, 2) == copy either[..]
-  expect residents_at(flow, shape, 3) == either[..] + [Resident { line: 1, is_certain: true }]
-  expect residents_at(flow, shape, 5) is none
+  expect residents_at(program, shape, 0) == List<Resident>()
+  expect residents_at(program, shape, 2) == copy either[..]
+  expect residents_at(program, shape, 3) == either[..] + [Resident { line: 1, is_certain: true }]
+  expect residents_at(program, shape, 5) is none
 }
 
 // Whether the model saw each address's line present before its fetch, and whether it saw it absent.
@@ -147,7 +146,6 @@ test "what must and may be cached is exactly what trying every path gives" (
   var rng = random.new(seed)
   program = random_program(edit rng, 4, 10, is_recursive)
   shape = random_shape(edit rng)
-  flow = Flow.new(program, shape.line_words)
   found = model.explore_any_depth(program, shape.slots, shape.line_words)
 
   for address in 0..program.code.size {
@@ -160,6 +158,6 @@ test "what must and may be cached is exactly what trying every path gives" (
     }
 
     is_reached = not found[0][address].is_empty()
-    expect residents_at(flow, shape, address) == if is_reached { some(expected) } else { none }
+    expect residents_at(program, shape, address) == if is_reached { some(expected) } else { none }
   }
 }

@@ -162,7 +162,7 @@ fn state(program: Image, shape: Shape, place: Str) -> Text {
   address = parse_place(program, place)
     else fail Refusal { message: "there's no instruction at {place}" }
 
-  residents = cache.residents_at(Flow.new(program, shape.line_words), shape, address)
+  residents = cache.residents_at(program, shape, address)
   report.state(program, shape, address, residents)
 }
 

@@ -94,6 +94,42 @@ proof fn lane_is_tracked(
   }
 }
 
+proof fn an_empty_touch_does_nothing(empty: Touch, touches: [Touch], node: Int) {
+  require empty.own == 0, empty.rivals == 0
+  decreases touches.size
+  claim touched([empty] + touches, node) == touched(touches, node)
+
+  if touches.size > 0 {
+    an_empty_touch_does_nothing(empty, touches[..touches.size - 1], node)
+  }
+}
+
+proof fn state_has_every_path(
+  solver: Solver,
+  program: Image,
+  shape: Shape,
+  flow: Flow,
+  accesses: [Access],
+  lanes: Batch,
+  lane: Lane,
+  state: Effect,
+  address: Address,
+) {
+  require is_analysis_of(program, shape, flow, accesses), lanes.is_right(accesses)
+  require solver.is_for(flow), solver.is_solved(), solver.fetches_by(lanes.touches)
+  require lane < lanes.lines.size, solver.state_at(address) == state
+
+  spec watch = Watch { shape, line: lanes.lines[lane], lane }
+  claim every path: List<Address> {
+    if leads_to(program, path, address) {
+      effect.has(if is_cached(shape, path, watch.line) { state.loads } else { state.evicts }, lane)
+    }
+  } by {
+    lane_is_tracked(solver, flow, shape, accesses, lanes, lane)
+    no_path_is_missed(solver, flow, program, watch, path, address)
+  }
+}
+
 proof fn verdict_holds(
   solver: Solver,
   program: Image,
@@ -114,15 +150,7 @@ proof fn verdict_holds(
   lane = touch.own.trailing_zeros()
   prove has_bit(touch.own, lane)
   prove lane < lanes.lines.size and lanes.lines[lane] == address / shape.line_words
-  lane_is_tracked(solver, flow, shape, accesses, lanes, lane)
-  watch = Watch { shape, line: lanes.lines[lane], lane }
-  prove every path: List<Address> {
-    if leads_to(program, path, address) {
-      effect.has(if is_cached(shape, path, watch.line) { state.loads } else { state.evicts }, lane)
-    }
-  } by {
-    no_path_is_missed(solver, flow, program, watch, path, address)
-  }
+  state_has_every_path(solver, program, shape, flow, accesses, lanes, lane, state, address)
 }
 
 proof fn verdict_is_sound(
