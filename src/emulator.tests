@@ -1,10 +1,12 @@
 // A Lark processor with a real cache, for tests. It uses none of the analyzer's code.
 import ./image { Image }
+import ./isa { Address }
 
 pub data Outcome {
-  missed: List<Int> = [],         // The address of each fetch that missed.
-  by_run: List<List<Int>> = [],   // The same, for each outermost run of the watched routine.
-  output: List<(u16, u16)> = [],  // Each port and value written.
+  fetched: List<(Address, Bool)> = [],  // The first hundred fetches, and whether each one hit.
+  missed: List<Int> = [],               // The address of each fetch that missed.
+  by_run: List<List<Int>> = [],         // The same, for each outermost run of the watched routine.
+  output: List<(u16, u16)> = [],        // Each port and value written.
 }
 
 // Runs a program until it halts. Every port reads from `input`, and reading past its end halts too.
@@ -28,7 +30,9 @@ pub fn run(
     }
 
     line = address / line_words
-    if cached.get(line % slots) != line {
+    is_hit = cached.get(line % slots) == line
+    if outcome.fetched.size < 100 { outcome.fetched.push((address, is_hit)) }
+    if not is_hit {
       outcome.missed.push(address)
       if watched_depth is not none { outcome.by_run[outcome.by_run.size - 1].push(address) }
     }
