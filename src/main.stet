@@ -9,7 +9,8 @@ import ./flow { Flow }
 import ./image { Image }
 import ./image_file
 import ./isa { Address, memory_words, word_bytes }
-import ./plan { OverAllowance, Plan }
+import ./plan { OverAllowance, Plan, weighted_misses }
+import ./relocation { is_same_program }
 import ./report { Totals }
 import ./search
 import ./survey { Question, Survey }
@@ -124,6 +125,20 @@ fn analyze(program: Image, geometry: Cache, focus: Focus, options: Analyze) -> T
 }
 
 fn pad(file: cli.File, geometry: Cache, focus: Focus, options: Pad, out: Path) -> Text {
+  // What's saved is the program that was read, within the allowance, and no larger than that lets
+  // it be. It's only changed if its count is lower.
+  claim before save_image(_, saved) {
+    last load_image returned loaded
+      and last question_for returned question
+      and question.shape == geometry.shape()
+      and is_same_program(loaded, saved)
+      and saved.padding() * word_bytes <= options.allowance
+      and (saved.code.size - loaded.code.size) * word_bytes <= options.allowance
+      and (saved == loaded or weighted_misses(saved, question) < weighted_misses(loaded, question))
+  }
+
+  claim never uses files except [files.read, save_image]
+
   check_distinct(file.path(), out)
   program = load_image(file)
   question = question_for(program, geometry, focus)

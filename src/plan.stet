@@ -1,6 +1,7 @@
 // A padded layout, and the moves that led to it. A Plan can only be changed here, so its rules hold
 // however the moves are chosen.
 import ./image { Image }
+import ./isa { memory_words }
 import ./relocation { is_same_program }
 import ./survey { Question, Survey }
 
@@ -16,6 +17,7 @@ pub type Plan {
   pub readonly moves: List<Move>,
 }
   claim @image.padding() <= @allowance
+  claim @image.code.size - @image.padding() == @original.code.size - @original.padding()
   claim is_same_program(@original, @image)
   claim @survey.misses.total == weighted_misses(@image, @question)
 
@@ -26,7 +28,7 @@ pub type Plan {
     weighted_misses(@image, @question) < weighted_misses(@original, @question)
   }
 
-fn weighted_misses(program: Image, question: Question) -> Int {
+pub fn weighted_misses(program: Image, question: Question) -> Int {
   Survey.new(program, question).misses.total
 }
 
@@ -44,8 +46,22 @@ pub fn Plan.new(program: Image, question: Question, allowance: Size) -> Plan fai
   Plan { original: program, question, allowance, image: program, survey: found, moves: [] }
 }
 
+// Whether only the layout differs.
+pub spec fn Plan.continues(self, earlier: Plan) -> Bool {
+  @original == earlier.original
+    and @question == earlier.question
+    and @allowance == earlier.allowance
+}
+
 // How many more words of padding both the allowance and memory have room for.
-pub fn Plan.room(self) -> Size { min(@allowance - @image.padding(), @image.spare_words()) }
+pub fn Plan.room(self) -> Size {
+  claim every words: Size {
+    (words <= result)
+      == (@image.padding() + words <= @allowance and @image.code.size + words <= memory_words)
+  }
+
+  min(@allowance - @image.padding(), @image.spare_words())
+}
 
 // Puts a gap before a routine if there's room, and if that lowers the count. Returns whether it
 // did. The count is worked out afresh from the padded image, and not taken from whoever proposed
@@ -62,7 +78,7 @@ pub fn Plan.try_move(edit self, routine: Size, words: Size) -> Bool {
     identical(self, old self)
   }
 
-  claim @original == old @original and @question == old @question and @allowance == old @allowance
+  claim @continues(old self)
 
   if words > @room() { return false }
   padded = @image.with_gap(routine, words)

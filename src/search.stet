@@ -20,6 +20,8 @@ pub type Ending = no_move_helps | no_room | out_of_tries
 // to half of the tries, only takes gaps that are worth their size. The rest take any that helps. A
 // move can open the way for another, so they go on until a whole round keeps none.
 pub fn improve(edit plan: Plan, tries: Size) -> Ending {
+  claim plan.continues(old plan)
+
   var left = tries / 2
   _ = run_round(edit plan, edit left, is_thrifty: true)
   left += tries - tries / 2
@@ -33,6 +35,8 @@ pub fn improve(edit plan: Plan, tries: Size) -> Ending {
 
 // Tries each place once. Returns why, if it couldn't.
 fn run_round(edit plan: Plan, edit tries: Int, is_thrifty: Bool) -> Ending? {
+  claim plan.continues(old plan)
+
   line_words = plan.question.shape.line_words
   var found = plan.survey.conflicts(), tried = Set<Size>()
   while next_place(found, tried) is some(routine) {
