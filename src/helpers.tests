@@ -42,11 +42,13 @@ fn reached(program: Image) -> List<Bool> {
 }
 
 fn packed_program(edit rng: Rng, count: Size, longest: Size, is_recursive: Bool) -> Image {
+  names = List.filled_by(count, index => routine_name(index))
   var routines = List.filled_by(count, index => {
-    callees = List.filled_by(count, each => routine_name(each))
-    random_routine(edit rng, index, callees[if is_recursive { 0 } else { index + 1 }..], longest)
+    random_routine(edit rng, index, names[if is_recursive { 0 } else { index + 1 }..], longest)
   })
 
+  // Any routine that has two callees may use this table.
+  routines.push("table shared {names.last_items(if is_recursive { count } else { 2 }).join(" ")}")
   rng.shuffle(edit routines)
   assembled(routines.join("|"))
 }
@@ -66,6 +68,7 @@ fn random_routine(edit rng: Rng, index: Int, callees: [Text], longest: Size) -> 
       (6..=8, _) => "jz r0 {label}"
       (9..=11, _) => "jnz r0 {label}"
       (12, _) => ["ret", "halt", "jump {label}", "jump {label}"][rng.below(4)]
+      (13, _) if callees.size >= 2 => "dispatch r0 shared"
       else => "nop"
     }
 

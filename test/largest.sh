@@ -42,3 +42,13 @@ before=$("$PROGRAM" analyze large.img $cache | misses)
 after=$("$PROGRAM" analyze padded.img $cache | misses)
 test "$after" -lt "$before"
 test $(($(wc -c < padded.img) - $(wc -c < large.img))) -le 4096
+
+# A flow is checked against its image on every run, which has to stay quick for the largest table.
+awk 'BEGIN {
+  printf "table all"
+  for (r = 0; r < 65534; r++) printf " r%d", r
+  print "\nroutine main\ndispatch r0, all\nhalt"
+  for (r = 0; r < 65534; r++) print "routine r" r "\nret"
+}' > table.s
+"$PROGRAM" assemble table.s -o table.img
+"$PROGRAM" state table.img r65533 $cache | grep -q 'must    0x00000  main'
