@@ -157,6 +157,17 @@ test "only the heaviest conflicts are named" with scenarios {
   })
 }
 
+test "a huge --top or --tries is as good as no limit" with scenarios {
+  with_tool(() => {
+    huge = each("111111111111111111", "9223372036854775807")
+    analyze = "analyze a.img --slots 1 --line-size 8"
+    expect run_command("{analyze} --top {huge}") == run_command(analyze)
+
+    pad = "pad a.img -o b.img {shape} --allowance 64"
+    expect run_command("{pad} --top {huge} --tries {huge}") == run_command(pad)
+  })
+}
+
 test "pad writes a layout without the conflict" with scenarios {
   with_tool(() => {
     expect run_command("pad a.img -o b.img {shape} --allowance 64") == printed("""

@@ -96,7 +96,7 @@ pub fn critical_path(program: Image, critical: Size, misses: Int) -> Text {
 }
 
 // Names the `top` heaviest conflicts.
-pub fn conflict_table(program: Image, conflicts: [Conflict], top: Size) -> Text {
+pub fn conflict_table(program: Image, conflicts: [Conflict], top: Int) -> Text {
   if conflicts.is_empty() {
     return "No routines evict each other on the critical path.\n"
   }

@@ -19,7 +19,8 @@ pub type Ending = no_move_helps | no_room | out_of_tries
 // Padding that's spent on one conflict can't be spent on the next. So the first round, which has up
 // to half of the tries, only takes gaps that are worth their size. The rest take any that helps. A
 // move can open the way for another, so they go on until a whole round keeps none.
-pub fn improve(edit plan: Plan, tries: Size) -> Ending {
+pub fn improve(edit plan: Plan, tries: Int) -> Ending {
+  require tries >= 0
   claim plan.continues(old plan)
 
   var left = tries / 2
