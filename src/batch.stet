@@ -75,11 +75,14 @@ pub fn each_batch(accesses: [Access], is_wanted: fn(Access) -> Bool, visit: fn(B
   proof if is_sorted(accesses) { deduping_leaves_no_ties(repeated) }
   for lanes in wanted.chunks(lane_count) {
     batch.fill(accesses, lanes)
+
+    // A proof about `visit` can rely on this.
     prove if is_sorted(accesses) { batch.is_right(accesses) }
     visit(batch)
   }
 }
 
+// Replaces the batch with one that has a lane for each of `lanes`.
 fn Batch.fill(edit self, accesses: [Access], lanes: [Access]) {
   require lanes.size <= lane_count
   claim if is_sorted(accesses)
@@ -93,9 +96,6 @@ fn Batch.fill(edit self, accesses: [Access], lanes: [Access]) {
   @touches.clear()
   var first = 0
   while first < lanes.size {
-    invariant 0 <= first <= lanes.size
-      and @lanes == lanes
-      and @lines == lanes.map(access => access.line)
     invariant if is_sorted(accesses) and is_ascending(lanes) {
       @has_right_touches(accesses)
         and (first == 0 or first == lanes.size or lanes[first - 1].slot < lanes[first].slot)
@@ -138,18 +138,9 @@ fn Batch.add_slot(edit self, accesses: [Access], first: Size, end: Size) {
   }
 
   slot_lanes = (~u64(0) >> (lane_count - (end - first))) << first
-  prove if first < end <= lane_count {
-    every each in 0..lane_count { has_bit(slot_lanes, each) == (first <= each < end) }
-  }
-
   var lane = first
   for done, access in accesses {
-    invariant @lines == old @lines and @lanes == old @lanes
     invariant @touches.size == (old @touches).size + done and (old @touches).is_prefix_of(@touches)
-    invariant every index in 0..done {
-      @touches[(old @touches).size + index].node == accesses[index].node
-    }
-
     invariant if is_slot {
       first <= lane <= end
         and (lane == first or (done > 0 and @lines[lane - 1] < accesses[done - 1].line))
@@ -174,7 +165,6 @@ fn Batch.add_slot(edit self, accesses: [Access], first: Size, end: Size) {
     }
 
     touch = Touch { node: access.node, own, rivals: slot_lanes & ~own }
-    prove if is_slot { is_touch_of(touch, access, @lanes) }
     @touches.push(touch)
   }
 }

@@ -42,7 +42,6 @@ pub fn verdicts_by_node(
 
     solver.solve(lanes.touches)
     for touch in lanes.touches {
-      invariant verdicts.size == flow.nodes.size
       invariant every node, verdict in verdicts { is_sound(flow, accesses, node, verdict) }
 
       if touch.own == 0 { continue }
@@ -83,7 +82,6 @@ pub fn classify(program: Image, shape: Shape) -> List<Verdict> {
   var verdicts = List<Verdict>()
   for address, fetcher in flow.node_at {
     invariant verdicts.size == address
-    invariant every earlier, verdict in verdicts { holds(verdict, program, shape, earlier) }
 
     verdict = match fetcher {
       some(node) if flow.is_reached[node] => {

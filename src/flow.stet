@@ -78,6 +78,7 @@ pub fn Flow.new(program: Image, line_words: Length) -> Flow {
     is_reached[from] and draft.completes(from, is_reached)
   })
 
+  // Nothing is proved about the steps above, so the proofs start from these two checks.
   (nodes, procedures) = (draft.nodes, draft.procedures)
   if edges.node_count != nodes.size
       or procedures.size != call_sites.size

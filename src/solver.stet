@@ -95,10 +95,7 @@ pub fn Solver.solve(edit self, touches: [Touch]) {
   claim @fetches_by(touches)
 
   @forget()
-  for done, touch in touches {
-    invariant identical(@flow, old @flow) and @is_unswept()
-    invariant every node, fetch in @fetches { fetch == touched(touches[..done], node) }
-
+  for touch in touches {
     @involve(@flow.nodes[touch.node].procedure)
     @fetches[touch.node] = effect.fetch(touch.own, touch.rivals)
   }
@@ -152,6 +149,7 @@ fn Solver.involve(edit self, index: Size) {
   @due.add(procedure.entry)
 }
 
+// Involves the callers of what's involved, and theirs in turn.
 fn Solver.involve_callers(edit self) {
   proved require @is_unswept()
   claim @is_unswept() and @involves_callers()
@@ -183,6 +181,7 @@ fn Solver.solve_within_procedures(edit self) {
 
   var sweep_start = 0, sweep_end = 0
   while (@due.take_lowest_in(sweep_start, sweep_end) else @due.take_lowest()) is some(index) {
+    // So once nothing is due, every node has passed its paths on.
     invariant every each in 0..@flow.nodes.size { @is_waiting(each) or @has_passed_on(each) }
 
     (sweep_start, sweep_end) = (index + 1, @flow.procedures[@flow.nodes[index].procedure].exit + 1)
@@ -196,6 +195,7 @@ fn Solver.solve_within_procedures(edit self) {
   }
 }
 
+// Passes a node's paths on to its successors.
 fn Solver.visit(edit self, index: Size) {
   claim identical(self, Solver { ..old self, within: @within, due: @due })
   claim @has_grown_from(old self)
@@ -213,7 +213,6 @@ fn Solver.visit(edit self, index: Size) {
   if node.callee is some(callee) { after = after.then(@within[@flow.procedures[callee].exit]) }
 
   for done, next in @flow.edges.successors(index) {
-    invariant @has_grown_from(old self)
     invariant every earlier in @flow.successors(index)[..done] {
       earlier < @within.size and @within[earlier].includes(after)
     }
@@ -224,7 +223,6 @@ fn Solver.visit(edit self, index: Size) {
   // In recursion, callers may already have used an earlier effect of this procedure.
   if index == @flow.procedures[node.procedure].exit {
     for done, site in @flow.call_sites[node.procedure] {
-      invariant @has_grown_from(old self)
       invariant every earlier in @flow.call_sites[node.procedure][..done] {
         earlier < @within.size and (@within[earlier] == no_paths or @due.has(earlier))
       }

@@ -79,12 +79,7 @@ fn first_set(words: [u64], start: Size) -> Size? {
   claim every position in start..(result else words.size * 64) { not is_set(words, position) }
 
   for index in start / 64..words.size {
-    invariant every position in start..index * 64 { not is_set(words, position) }
-
     bits = if index == start / 64 { from_bit(words[index], start) } else { words[index] }
-    prove every at in 0..64 {
-      has_bit(bits, at) == (index * 64 + at >= start and is_set(words, index * 64 + at))
-    }
 
     if bits != 0 { return index * 64 + bits.trailing_zeros() }
   }

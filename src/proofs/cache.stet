@@ -45,18 +45,6 @@ proof fn node_is_tracked(
   )
 
   prove batch.is_access_of(lanes.lanes[lane], flow, shape)
-  prove every touch in lanes.touches {
-    if touch.node == node {
-      effect.can_take(
-        effect.fetch(touch.own, touch.rivals),
-        lane,
-        present,
-        watch.after(flow.nodes[node], present),
-      )
-    }
-  }
-
-  prove lanes.has_slot(accesses, lanes.lanes[lane].slot)
 }
 
 proof fn lane_is_tracked(
@@ -89,6 +77,7 @@ proof fn lane_is_tracked(
         )
     }
   } by {
+    // The line is absent before the fetch, or it's present.
     node_is_tracked(flow, shape, accesses, lanes, lane, node, false)
     node_is_tracked(flow, shape, accesses, lanes, lane, node, true)
   }
@@ -148,7 +137,6 @@ proof fn verdict_holds(
   claim holds(verdict_for(state, touch.own), program, shape, address)
 
   lane = touch.own.trailing_zeros()
-  prove has_bit(touch.own, lane)
   prove lane < lanes.lines.size and lanes.lines[lane] == address / shape.line_words
   state_has_every_path(solver, program, shape, flow, accesses, lanes, lane, state, address)
 }

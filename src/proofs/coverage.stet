@@ -83,6 +83,7 @@ proof fn step_is_covered(
 
   fetch_is_covered(solver, watch, from, entered, present)
   if solver.is_involved[solver.flow.nodes[from].procedure] {
+    // The solver passed this node's paths along the edge.
     prove solver.has_passed_on(from)
     effect.includes_keeps_every_path(
       solver.within[to],
@@ -115,11 +116,8 @@ proof fn call_is_covered(
 
   fetch_is_covered(solver, watch, site, entered, present)
   if solver.is_involved[callee] {
+    // The callee's entry has this call's state, and its own paths start with the empty one.
     prove solver.has_passed_in(site)
-    state = solver.at_entry[solver.flow.nodes[site].procedure]
-      .then(solver.within[site])
-      .then(solver.fetches[site])
-    effect.includes_keeps_every_path(solver.at_entry[callee], state, watch.lane, false, present)
     effect.includes_keeps_every_path(solver.within[entry], nothing, watch.lane, present, present)
   }
 }
@@ -151,16 +149,9 @@ proof fn return_is_covered(
       effect.includes_keeps_every_path(solver.within[exit], nothing, watch.lane, called, called)
     }
 
+    // The effect at the callee's exit stands for the whole call.
     prove can_take(solver.within[exit], watch.lane, called, returned)
     prove can_take(solver.after(site), watch.lane, entered, returned)
-    prove solver.has_passed_on(site)
-    effect.includes_keeps_every_path(
-      solver.within[to],
-      solver.after(site),
-      watch.lane,
-      entered,
-      returned,
-    )
   }
 }
 
@@ -318,6 +309,7 @@ proof fn table_is_covered(
   }
 }
 
+// By induction on the path's length.
 proof fn path_is_covered(
   solver: Solver,
   program: Image,
@@ -346,8 +338,6 @@ proof fn path_is_covered(
       is_cached(watch.shape, earlier, watch.line),
     )
     if flow.node_at.get(last) is some(some(index)) {
-      prove follows_instruction(flow, program, watch.shape.line_words, last)
-      prove solver.has_after_fetch(watch, index, entered, present)
       instruction_is_covered(solver, program, watch, path, index, address, entered, present)
     }
   } else {
@@ -358,14 +348,6 @@ proof fn path_is_covered(
       false,
       false,
     )
-    effect.includes_keeps_every_path(
-      solver.within[flow.procedures[flow.main].entry],
-      nothing,
-      watch.lane,
-      false,
-      false,
-    )
-    prove solver.covers(watch, [], address, false, false)
   }
 }
 

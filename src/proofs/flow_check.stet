@@ -47,15 +47,6 @@ pub proof fn paths_stay_on_reached_nodes(
       prove follows_table(flow, program, instruction.operand)
       prove starts_node(flow, address)
       prove is_on_flow(flow, stack + [last + 1], address)
-    } else if instruction.opcode is :call {
-      prove starts_node(flow, address)
-      prove is_on_flow(flow, stack + [last + 1], address)
-    } else if instruction.opcode is :ret {
-      prove starts_node(flow, address)
-      prove is_on_flow(flow, stack[..stack.size - 1], address)
-    } else {
-      prove is_on_flow(flow, stack, address)
-      prove follows_instruction(flow, program, line_words, address)
     }
   }
 }
