@@ -8,7 +8,7 @@
 
 ## Rules that must always hold
 1. A fetch is called a certain hit only if its line is present on every path.
-2. A fetch is called a certain miss only if its line is absent on every path.
+2. A fetch is called a certain miss only if its line is absent on every path, and "never fetched" only if no path reaches it.
 3. A move is kept only when it lowers the weighted count of possible misses.
 4. Total padding stays within the allowance.
 5. All references follow their targets, so the padded program does what the original did.

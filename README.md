@@ -67,28 +67,49 @@ are kept apart from the code, and don't pass through this cache. The program sta
 The encodings are described at the top of src/isa.stet and src/image_file.stet.
 
 ## What's proved
-- A layout's padding, with any gaps that it came with, never exceeds the allowance.
+- **A certain hit is present on every path, and a certain miss on none.** No path reaches code
+  that's called never fetched, and a line that `state` says must be cached is present on every path.
+  That's for any image and cache, and any depth of recursion. src/paths.stet says what a path is.
+  - The proof starts from a check of the control flow graph, which is made on every run (see below).
+  - It would allow a needless "unknown". That there's none is only tested, as are the lines that
+    `state` says may be cached.
+  - It ends at the list of verdicts or lines. Printing them is only tested.
+- The image that `pad` saves has the same instructions in each routine as the one it read, and every
+  jump, call, table entry and the entry point leads to the same place in the same routine.
+- That image's padding, with any gaps that it came with, doesn't exceed `--allowance`, and nor does
+  the growth of its code.
 - A move is kept exactly when it fits and lowers the weighted count, which is worked out afresh from
-  the moved image. So the result is either the original image or has a lower count. That the count
-  reflects real misses is only tested.
-- After any moves, each routine has the same instructions, and every jump, call, table entry and the
-  entry point leads to the same place in the same routine.
-- The rules that combine a fetch, a sequence of paths and a choice of paths lose no path and invent
-  none. Applying them to a whole program is only tested.
+  the moved image. So `pad` saves either the original image or one with a lower count. These claims
+  take the count from the analyzer: that it's the right count is only tested.
 - No file, however damaged, makes the image reader panic.
 
+Apart from the last, these are about runs that finish. That the analysis ends, and never panics, is
+only tested.
+
 ## What's checked at run time
+- The control flow graph has every step that the image's instructions can take. Building it isn't
+  proved, but it's proved that a graph which passes has every path. One that fails stops the
+  program.
 - Every reference in an image leads into a routine, and no routine runs on into the next.
 - Before an image is written, its bytes are read back and compared with it.
 
 ## What's only tested
-- **A certain hit is present on every path, and a certain miss on none.** On random programs, the
-  verdicts, the cache's contents and the evictions are exactly those of a model that tries every
-  path. With recursion, the verdicts are checked on paths up to four calls deep.
-- On an emulator, no line misses more than its count while loops run at most ten times, and a padded
-  program gives the same output as the original.
-- The search, which is greedy and may miss the best layout; the assembler; the options and reports;
-  and that a crash never leaves half an image.
+The random programs have gaps, dispatch tables and recursion, and their lines are 1 to 24 words.
+- The verdicts and the cache's contents are exactly those of a model that tries every path, to any
+  depth of recursion. So are the conflicts and their weights, for any critical routine.
+- Each line's weighted count is exactly that of a plain model of the rules in NOTES.md, for any
+  critical routine, and each kept move lowers the model's count. Where a loop can be entered at
+  several places, any of them is accepted as its start.
+- On an emulator, no line misses more than its count in a run of the critical routine, while loops
+  and recursion run at most ten times.
+- If a program has no choices, runs each loop ten times and calls each routine from one place, the
+  count is exactly the emulator's for lines with no unknown fetch. With one word in a line it's
+  exact for all of them, and each kept move saves real misses. Otherwise the count is an estimate,
+  and a move that lowers it may not help a real run.
+- An emulator's run is a path in the proofs' sense, with the same hits, and a padded program gives
+  the same output as the original.
+- That a damaged image is refused; the search, which is greedy and may miss the best layout; the
+  assembler; the options and reports; and that a crash never leaves half an image.
 
 ## Speed
 For ordinary code that nearly fills memory and is all on the critical path, on four cores:
