@@ -42,6 +42,18 @@ test "the smallest gap that works is found between the sizes that are weighed fi
   expect plan.moves.map(move => move.words) == [size]
 }
 
+test "a cache's few free slots are found, however large the allowance is" {
+  // main and big take all but the last two slots. small has to move by 13 to reach them.
+  program = assembled(
+    "routine main|top:|call big|call small|jump top|routine big|{"nop|".repeat(122)}ret"
+      + "|routine unused|{"nop|".repeat(114)}ret|routine small|nop|ret"
+  )
+
+  var plan = plan_for(program, Shape { slots: 128, line_words: 1 }, each(13, 16, 127, 1000))
+  expect improve(edit plan, 100) == :no_move_helps
+  expect plan.survey.conflicts().is_empty() and plan.image.padding() == 13
+}
+
 test "the search says why it stopped short" {
   (program, shape) = (stacked(4, 2, 16), Shape { slots: 8, line_words: 2 })
   var tight = plan_for(program, shape, 3)
