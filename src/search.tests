@@ -1,4 +1,4 @@
-import random
+import random { Rng }
 import ./batch { Shape }
 import ./count_model
 import ./emulator
@@ -106,6 +106,43 @@ test "each move lowers the count, and the result does what the original did" (se
   expect plan.image.code.size - program.code.size <= spare
   input = random_input(edit rng)
   expect emulator.run(plan.image, 1, 1, input).output == emulator.run(program, 1, 1, input).output
+}
+
+// A loop that calls one long routine and some short ones, which together nearly fill the cache.
+// Unused routines lie between them.
+fn crowded(edit rng: Rng, shape: Shape) -> Image {
+  (words, count) = (shape.slots * shape.line_words, rng.between(1, 3))
+  var sizes = List.filled_by(count, _ => rng.between(1, 3))
+  sizes.push(words - sizes.sum() - count - rng.between(2, 6))
+  rng.shuffle(edit sizes)
+
+  var calls = "", routines = ""
+  for index, size in sizes {
+    calls.add("call r{index}|")
+    routines.add("|routine r{index}|{"nop|".repeat(size - 1)}ret")
+    routines.add("|routine unused{index}|{"nop|".repeat(rng.below(words))}ret")
+  }
+
+  assembled("routine main|top:|{calls}jump top{routines}")
+}
+
+test "the search only says that no gap helps if none does, beside either rival" (seed: u64) {
+  set_time_limit(120s)
+  var rng = random.new(seed)
+  shape = Shape { slots: rng.between(16, 80), line_words: rng.between(1, 2) }
+  var plan = plan_for(crowded(edit rng, shape), shape, rng.below(4 * shape.slots))
+  ending = improve(edit plan, 1000)
+  expect ending != :out_of_tries
+  if ending is :no_room { expect plan.room() < shape.line_words }
+
+  var places = Set<Size>()
+  for conflict in plan.survey.conflicts() {
+    if conflict.first != conflict.second { places.extend([conflict.first + 1, conflict.second]) }
+  }
+
+  for routine in places {
+    for lines in 1..=shape.slots { expect not plan.try_move(routine, lines * shape.line_words) }
+  }
 }
 
 // The image after each of a plan's moves.
