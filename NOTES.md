@@ -23,7 +23,8 @@
 - An eviction is only a conflict if the evicted line is expected to miss more than once. A conflict's weight is an estimate for ranking, and the weights don't add up to the count.
 - A move puts whole cache lines of padding before a routine, which shifts it and all the later ones. Routines keep their order, and existing gaps are never closed. So padding can't help a routine that evicts itself.
 - The padded image has to fit in memory, whatever the allowance.
-- The search tries a gap at up to `--tries` places, and says if that's why it stopped. The same input always gives the same layout.
+- The search tries a gap at up to `--tries` places, and says if that's why it stopped. The places are just after the first of two rivals, and just before the second. The same input always gives the same layout.
+- It starts with a sample of sizes, but weighs every size that fits before it says that no gap helps. That takes a try for each 64 sizes at each place.
 - If no move helps, `pad` still succeeds, and writes the image unchanged.
 - `--out` can't be the input file.
 - An image has no checksum, so damage that leaves a valid program isn't noticed.

@@ -9,33 +9,53 @@ import ./conflicts { Conflict }
 import ./misses
 import ./plan { Plan }
 
-// How many sizes of gap are weighed at once.
+// How many evenly spaced sizes of gap stand for all of them, in a round that isn't thorough.
 const grid = 16
+
+// A thorough round uses a try for this many sizes, so that a try takes about as long in any round.
+const sizes_per_try = 64
+
+// Padding that's spent on one conflict can't be spent on the next, so a thrifty round only takes
+// gaps that are worth their size. The others take any that helps. The grid can step over the only
+// free slots of a crowded cache, so a thorough round weighs every size.
+type Round = thrifty | quick | thorough
 
 pub type Ending = no_move_helps | no_room | out_of_tries
 
-// Tries gaps at up to `tries` places.
+// Tries gaps at up to `tries` places, or fewer if it has to weigh many sizes at each.
 //
-// Padding that's spent on one conflict can't be spent on the next. So the first round, which has up
-// to half of the tries, only takes gaps that are worth their size. The rest take any that helps. A
-// move can open the way for another, so they go on until a whole round keeps none.
+// The first round is thrifty, and has up to half of the tries. Quick rounds follow, and then
+// thorough ones.
 pub fn improve(edit plan: Plan, tries: Int) -> Ending {
   require tries >= 0
   claim plan.continues(old plan)
 
   var left = tries / 2
-  _ = run_round(edit plan, edit left, is_thrifty: true)
+  _ = run_round(edit plan, edit left, :thrifty)
   left += tries - tries / 2
+
+  ending = run_rounds(edit plan, edit left, :quick)
+  has_skipped_sizes = largest_gap(plan) > grid
+  if ending is :no_move_helps and has_skipped_sizes {
+    run_rounds(edit plan, edit left, :thorough)
+  } else {
+    ending
+  }
+}
+
+// A move can open the way for another, so this goes on until a whole round keeps none.
+fn run_rounds(edit plan: Plan, edit tries: Int, round: Round) -> Ending {
+  claim plan.continues(old plan)
 
   loop {
     kept = plan.moves.size
-    if run_round(edit plan, edit left, is_thrifty: false) is some(ending) { return ending }
+    if run_round(edit plan, edit tries, round) is some(ending) { return ending }
     if plan.moves.size == kept { return :no_move_helps }
   }
 }
 
 // Tries each place once. Returns why, if it couldn't.
-fn run_round(edit plan: Plan, edit tries: Int, is_thrifty: Bool) -> Ending? {
+fn run_round(edit plan: Plan, edit tries: Int, round: Round) -> Ending? {
   claim plan.continues(old plan)
 
   line_words = plan.question.shape.line_words
@@ -43,14 +63,15 @@ fn run_round(edit plan: Plan, edit tries: Int, is_thrifty: Bool) -> Ending? {
   while next_place(found, tried) is some(routine) {
     room = plan.room() / line_words
     if room == 0 { return :no_room }
-    if tries == 0 { return :out_of_tries }
-    tries -= 1
+    cost = if round is :thorough { largest_gap(plan).ceil_div(sizes_per_try) } else { 1 }
+    if tries < cost { return :out_of_tries }
+    tries -= cost
     tried.add(routine)
 
     // At this price for a line, a gap that takes all the room has to remove an eighth of the
     // misses.
-    price = if is_thrifty { plan.survey.misses.total / (8 * room) } else { 0 }
-    lines = best_gap(plan, routine, room, price) else continue
+    price = if round is :thrifty { plan.survey.misses.total / (8 * room) } else { 0 }
+    lines = best_gap(plan, routine, round, price) else continue
     if plan.try_move(routine, lines * line_words) { found = plan.survey.conflicts() }
   }
 
@@ -70,17 +91,22 @@ fn next_place(found: [Conflict], tried: Set<Size>) -> Size? {
   none
 }
 
+// In lines. A gap as large as the cache would bring every line back to its slot.
+fn largest_gap(plan: Plan) -> Size {
+  shape = plan.question.shape
+  min(plan.room() / shape.line_words, shape.slots - 1)
+}
+
 // `profit` is the misses that a gap removes, less the price of its lines.
 data Trial { lines: Size, profit: Int }
 
 // Returns how many lines to put before a routine, or none if no gap that's weighed would pay.
 // It weighs evenly spaced sizes, and then closer ones around the best of those.
-fn best_gap(plan: Plan, routine: Size, room: Size, price: Int) -> Size? {
-  // A gap as large as the cache brings every line back to its slot.
-  largest = min(room, plan.question.shape.slots - 1)
+fn best_gap(plan: Plan, routine: Size, round: Round, price: Int) -> Size? {
+  largest = largest_gap(plan)
   var best = Trial { lines: 0, profit: 0 }, low = 1, high = largest
   while low <= high {
-    step = (high - low + 1).ceil_div(grid)
+    step = if round is :thorough { 1 } else { (high - low + 1).ceil_div(grid) }
     (first, count) = (low, (high - low) / step + 1)
     trials = parallel.filled_by(count, index => trial(plan, routine, first + index * step, price))
 

@@ -63,6 +63,16 @@ test "the search says why it stopped short" {
   expect improve(edit hurried, 1) == :out_of_tries and hurried.moves.size == 1
 }
 
+test "it takes a try to weigh 64 sizes, and the search says if it hasn't weighed them all" {
+  // The two routines can't both fit, so some conflict is left whatever the gap.
+  var settled = plan_for(stacked(2, 150, 200), Shape { slots: 200, line_words: 1 }, 1000)
+  expect improve(edit settled, 1000) == :no_move_helps
+
+  // Two quick rounds take 3 tries each, and the thorough one takes 4 at each of the 3 places.
+  expect improve(edit settled, 17) == :out_of_tries
+  expect improve(edit settled, 18) == :no_move_helps
+}
+
 test "scarce padding isn't spent on a slight gain in the heaviest conflict" {
   // The long routines a and b share 30 slots. In the inner loop, c and d share one.
   program = assembled(
