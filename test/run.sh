@@ -45,3 +45,7 @@ head -c 100 link.img > cut.img
 expect_exit 1 "$PROGRAM" pad cut.img $cache --allowance 128 -o never.img
 test ! -e never.img
 expect_exit 2 "$PROGRAM" analyze missing.img $cache
+
+# An image that's written to standard output is the same as one that's saved.
+expect_exit 0 "$PROGRAM" pad link.img $cache --allowance 128 -o /dev/stdout
+cmp out padded.img
