@@ -49,3 +49,24 @@ expect_exit 2 "$PROGRAM" analyze missing.img $cache
 # An image that's written to standard output is the same as one that's saved.
 expect_exit 0 "$PROGRAM" pad link.img $cache --allowance 128 -o /dev/stdout
 cmp out padded.img
+
+# So it is for each command that writes one, by any name, to a file or a pipe. No report is lost.
+expect_only_image() {
+  "$PROGRAM" "$@" -o saved.img > report
+  for name in /dev/stdout /dev/fd/1 linked; do
+    "$PROGRAM" "$@" -o $name 2> err | cat > piped
+    cmp piped saved.img
+    cmp err report
+  done
+
+  for name in /dev/stdout /dev/fd/1 linked out; do
+    expect_exit 0 "$PROGRAM" "$@" -o $name
+    cmp out saved.img
+    cmp err report
+  done
+}
+
+ln -s /dev/stdout linked
+expect_only_image assemble "$(dirname "$0")/../examples/link.s"
+expect_only_image pad link.img $cache --allowance 128
+expect_only_image pad link.img $cache --allowance 0
