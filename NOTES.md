@@ -26,5 +26,5 @@
 - The search tries a gap at up to `--tries` places, and says if that's why it stopped. The places are just after the first of two rivals, and just before the second. The same input always gives the same layout.
 - It starts with a sample of sizes, but weighs every size that fits before it says that no gap helps. That takes a try for each 64 sizes at each place.
 - If no move helps, `pad` still succeeds, and writes the image unchanged.
-- `--out` can't be the input file.
+- `--out` can't be the input file. If it's standard output, `pad` prints its report on standard error.
 - An image has no checksum, so damage that leaves a valid program isn't noticed.

@@ -191,7 +191,10 @@ fn run(command: Command) {
     }
     :state(file, place, geometry) => print(state(load_image(file), geometry.shape(), place))
     :pad(file, geometry, focus, options, output) => {
-      print(pad(file, geometry, focus, options, output.out.path()))
+      // The report mustn't end up in the image. This is asked first, since a save replaces a file.
+      shares_stdout = io.is_same_file(output.out.path(), "/dev/stdout")
+      summary = pad(file, geometry, focus, options, output.out.path())
+      if shares_stdout { io.print_error(summary.trim_suffix("\n")) } else { print(summary) }
     }
   }
 }
