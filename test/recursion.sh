@@ -42,3 +42,13 @@ expect_within() {
 }
 
 expect_within 12 'r + 1, below(n), below(n)'
+
+# Calls that go back a little way or a long one, to a parent, to the top, or to shared routines.
+expect_within 16 \
+  'r + 1, r - below(50), r + below(50)' \
+  'r - below(50), r + below(50), r + 1' \
+  'r - below(500), r + below(500), r + 1' \
+  '2 * r + 1, 2 * r + 2, below(n)' \
+  '2 * r + 1, 2 * r + 2, int(r / 2)' \
+  'r + 1, r - 1, 0' \
+  'r + 1, below(100), below(100)'
