@@ -173,18 +173,23 @@ fn Solver.involve_callers(edit self) {
 // A node is only due once some path reaches it, as `Effect.then` needs.
 //
 // Each sweep goes on to the end of its procedure before it follows a jump back. Then a node is
-// revisited once for the news from all such jumps, and not once for each.
+// revisited once for the news from all such jumps, and not once for each. Recursion sends news both
+// ways, so the procedures are likewise taken all the way up, and then all the way down.
 fn Solver.solve_within_procedures(edit self) {
   proved require @is_unswept()
   claim every index in 0..@flow.nodes.size { @has_passed_on(index) }
   claim identical(self, Solver { ..old self, within: @within, due: @due })
 
-  var sweep_start = 0, sweep_end = 0
-  while (@due.take_lowest_in(sweep_start, sweep_end) else @due.take_lowest()) is some(index) {
+  var start = 0, next = 0, end = 0, is_rising = true
+  while (@due.take_lowest_in(next, end)
+        else @due.take_lowest_in(start, end)
+        else @due.take_next(start, edit is_rising))
+      is some(index) {
     // So once nothing is due, every node has passed its paths on.
     invariant every each in 0..@flow.nodes.size { @is_waiting(each) or @has_passed_on(each) }
 
-    (sweep_start, sweep_end) = (index + 1, @flow.procedures[@flow.nodes[index].procedure].exit + 1)
+    procedure = @flow.procedures[@flow.nodes[index].procedure]
+    (start, next, end) = (procedure.entry, index + 1, procedure.exit + 1)
     spec earlier = self
     @visit(index)
     prove every each in 0..@flow.nodes.size { @is_waiting(each) or @has_passed_on(each) } by {
@@ -243,12 +248,14 @@ fn Solver.solve_entries(edit self) {
   @at_entry[@flow.main] = effect.reset
   @due.add(last - @flow.procedures[@flow.main].entry)
 
-  while @due.take_lowest() is some(from_last) {
+  var position = 0, is_rising = true
+  while @due.take_next(position, edit is_rising) is some(from_last) {
     invariant @at_entry[@flow.main].includes(effect.reset)
     invariant every site, node in @flow.nodes {
       @due.has(last - @flow.procedures[node.procedure].entry) or @has_passed_in(site)
     }
 
+    position = from_last
     caller = @flow.procedures[@flow.nodes[last - from_last].procedure]
     for site in caller.entry..caller.exit {
       invariant @at_entry[@flow.main].includes(effect.reset)

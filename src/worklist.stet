@@ -32,13 +32,31 @@ pub fn Worklist.add(edit self, number: Size) {
   @busy[number / 64 / 64] |= bit(number / 64)
 }
 
-pub fn Worklist.take_lowest(edit self) -> Size? {
+// Takes the next number as a lift would: it goes on from `position` in the same direction, and only
+// turns round when there's nothing left that way.
+pub fn Worklist.take_next(edit self, position: Size, edit is_rising: Bool) -> Size? {
+  require position <= @limit
   claim every other: Int { @has(other) == (result != other and (old self).has(other)) }
   claim if result is none {
     every other: Int { not @has(other) }
   }
 
-  @take_lowest_in(0, @limit)
+  if is_rising and @take_lowest_in(position, @limit) is some(above) { return above }
+  below = @highest_below(position)
+  is_rising = below is none
+  @take_lowest_in(below else 0, @limit)
+}
+
+fn Worklist.highest_below(self, end: Size) -> Size? {
+  require end <= @limit
+  claim if result is some(found) { @has(found) }
+
+  for word in reverse 0..=end / 64 {
+    bits = if word == end / 64 { @numbers[word] & (bit(end) - 1) } else { @numbers[word] }
+    if bits != 0 { return word * 64 + 63 - bits.leading_zeros() }
+  }
+
+  none
 }
 
 // Takes the lowest number in `start..end`.

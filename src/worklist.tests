@@ -17,6 +17,14 @@ test "it takes what a plain set would" (seed: u64) {
     if lowest is some(taken) { _ = plain.swap_remove(taken) }
   }
 
-  for number in plain.keys().sorted() { expect worklist.take_lowest() == number }
-  expect worklist.take_lowest() is none
+  // It goes one way from the position for as long as it can, and then the other.
+  var position = rng.between(0, limit), is_rising = rng.below(2) == 0
+  above = plain.keys().filter(each => each >= position).sorted()
+  below = plain.keys().filter(each => each < position).sorted().reversed()
+  for number in if is_rising { above + below } else { below + above } {
+    expect worklist.take_next(position, edit is_rising) == number
+    position = number
+  }
+
+  expect worklist.take_next(position, edit is_rising) is none
 }
