@@ -1,9 +1,12 @@
 # Notes
 
 ## Open questions about the spec
+- **Should evictions between one run of the handler and the next count?** Taken as no: `--critical` means one run. So if the handler calls two rivals once each, it's told that no routines evict each other, though they do on every frame. Padding for one run can also add misses to the loop around it (75 to 110 in ten frames, in one trial). Naming the routine with the loop avoids both. The alternative is to weigh the handler as if it ran repeatedly.
+- **Is a lower count enough, if a real run may miss more?** Taken as yes, as the spec's rule for moves says. A fetch that only misses on a loop's first pass can count for every pass, so a move can trade misses that never happen for ones that do (82 to 91 real misses, as the count fell from 101 to 92). The alternative is to analyze first passes separately, which is slower.
+- **May a gap be less than a whole line?** Taken as no. So a loop that would just fit the cache, but starts partway through a line, goes on evicting itself, though a few bytes would cure it. The alternative is to try aligning routines as well.
 - **Does "total padding" include gaps that the input already has?** Taken as yes, which is the stricter reading. An image that is already over the allowance is refused, and padding an image twice can't spend the allowance twice.
 - **Does "fewer conflicts" count pairs of routines?** Taken as no: it's judged by the weighted count of possible misses, as the spec's rule for moves says. A move may trade one heavy conflict for several light ones, so the number of pairs can rise. `pad` shows both figures.
-- **Where do the critical path and its weights come from?** The user names one routine, and the path is one run of it with all that it calls. The weights are estimated from the code's loops, and not from a profile.
+- **Where do the critical path and its weights come from?** The user names one routine, and the path is one run of it with all that it calls. The weights are estimated from the code's loops, and not from a profile. So they can be far too low, as for a routine that calls itself twice (52 for a real 2,047).
 - **Is the link handler an interrupt?** Taken as no. The invented processor has no interrupts, and its cache is empty at reset. With interrupts, far fewer hits would be certain.
 
 ## Rules that must always hold
@@ -20,7 +23,7 @@
 - A possible miss is a fetch on the critical path that isn't a certain hit. It counts as often as it's expected to run, but a line that nothing in a loop or routine can evict counts once each time that's entered.
 - A dispatch table counts as a routine that calls one of its entries.
 - Recursion counts as a loop, and jumps back to the same place are one loop. If a loop can be entered at several places, one of them is taken to start each pass. Loops nested more than nine deep in one routine weigh no more, and no fetch weighs more than a billion.
-- An eviction is only a conflict if the evicted line is expected to miss more than once. A conflict's weight is an estimate for ranking, and the weights don't add up to the count.
+- An eviction is only a conflict if the evicted line is expected to miss more than once. A conflict's weight is an estimate for ranking, and the weights don't add up to the count. It goes by lines, so a routine that runs once can be named with the weight of a busy one that shares its line.
 - A move puts whole cache lines of padding before a routine, which shifts it and all the later ones. Routines keep their order, and existing gaps are never closed. So padding can't help a routine that evicts itself.
 - The padded image has to fit in memory, whatever the allowance.
 - The search tries a gap at up to `--tries` places, and says if that's why it stopped. The places are just after the first of two rivals, and just before the second. The same input always gives the same layout.

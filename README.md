@@ -44,9 +44,12 @@ No routines evict each other on the critical path.
 Addresses and sizes are in bytes. The exit code is 1 if the input is refused, and 2 for a bad option
 or a file that can't be read or written. Each command has `--help`.
 
-The critical path is **one run** of the `--critical` routine, with all that it calls. To count the
-evictions between one run and the next, name the routine that loops over it, or leave the option out
-to take the whole program. Each loop is taken to run ten times. NOTES.md has the finer rules.
+The critical path is **one run** of the `--critical` routine, with all that it calls. Evictions
+between one run and the next aren't reported, and `pad` may add to them. To count those too, name
+the routine that loops over it, or leave the option out to take the whole program.
+
+The count is an estimate, which takes each loop to run ten times. A layout with a lower count can
+still miss more in a real run. NOTES.md has the finer rules.
 
 ## Lark
 It has 256 KiB of code, 4-byte instructions and sixteen 16-bit registers. Data and return addresses
@@ -73,14 +76,15 @@ The encodings are described at the top of src/isa.stet and src/image_file.stet.
   - The proof starts from a check of the control flow graph, which is made on every run (see below).
   - It would allow a needless "unknown". That there's none is only tested, as are the lines that
     `state` says may be cached.
-  - It ends at the list of verdicts or lines. Printing them is only tested.
+  - It runs from the loaded image and the cache's shape to the list of verdicts or lines. Reading
+    the file and the options, and printing the list, are only tested.
 - The image that `pad` saves has the same instructions in each routine as the one it read, and every
   jump, call, table entry and the entry point leads to the same place in the same routine.
 - That image's padding, with any gaps that it came with, doesn't exceed `--allowance`, and nor does
   the growth of its code.
-- A move is kept exactly when it fits and lowers the weighted count, which is worked out afresh from
-  the moved image. So `pad` saves either the original image or one with a lower count. These claims
-  take the count from the analyzer: that it's the right count is only tested.
+- A move that the search offers is kept exactly when it fits and lowers the weighted count, which is
+  worked out afresh from the moved image. So `pad` saves either the original image or one with a
+  lower count. That it's the right count, and that the search finds any move, are only tested.
 - No file, however damaged, makes the image reader panic.
 
 Apart from the last, these are about runs that finish. That the analysis ends, and never panics, is
@@ -100,16 +104,19 @@ The random programs have gaps, dispatch tables and recursion, and their lines ar
 - Each line's weighted count is exactly that of a plain model of the rules in NOTES.md, for any
   critical routine, and each kept move lowers the model's count. Where a loop can be entered at
   several places, any of them is accepted as its start.
-- On an emulator, no line misses more than its count in a run of the critical routine, while loops
-  and recursion run at most ten times.
+- On an emulator, no line misses more than its count in a run of the critical routine, while each
+  loop starts at most ten passes and each recursion makes at most ten calls in all. Loops that start
+  at the same instruction share their ten.
 - If a program has no choices, runs each loop ten times and calls each routine from one place, the
   count is exactly the emulator's for lines with no unknown fetch. With one word in a line it's
-  exact for all of them, and each kept move saves real misses. Otherwise the count is an estimate,
-  and a move that lowers it may not help a real run.
+  exact for all of them, and each kept move saves real misses. With longer lines, a kept move
+  sometimes adds real misses, even in such a program.
+- When `pad` says that no further gap helps, none does of any size that fits, just after the first
+  of two rivals or just before the second. The search is greedy, and may still miss the best layout.
 - An emulator's run is a path in the proofs' sense, with the same hits, and a padded program gives
   the same output as the original.
-- That a damaged image is refused; the search, which is greedy and may miss the best layout; the
-  assembler; the options and reports; and that a crash never leaves half an image.
+- That a damaged image is refused; the assembler; the options and reports; and that a crash never
+  leaves half an image.
 
 ## Speed
 For ordinary code that nearly fills memory and is all on the critical path, on four cores:
@@ -121,4 +128,5 @@ For ordinary code that nearly fills memory and is all on the critical path, on f
 
 Both take under 50 MB. `pad` is faster with a shorter critical path or fewer `--tries`. Memory grows
 with the number of conflicts: 64,000 one-word routines in one dispatch table take 3 GB with the
-smaller cache, and would take more with fewer slots.
+smaller cache, and would take more with fewer slots. Where thousands of routines all call each other,
+both commands can take ten or twenty times as long as they would without the recursion.
