@@ -268,6 +268,7 @@ fn Solver.solve_entries(edit self) {
       callee = @flow.nodes[site].callee else continue
       if not @is_involved[callee] or not @flow.is_reached[site] { continue }
       state = @after_fetch(site)
+      prove state.keeps == 0  // Spares the prover a long search for the type's claim.
       if merge(edit @at_entry[callee], state) { @due.add(last - @flow.procedures[callee].entry) }
     }
   }
