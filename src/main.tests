@@ -224,3 +224,96 @@ test "a crash never leaves half an image" with scenarios {
     scenarios.check_all_or_nothing("pad a.img -o b.img {shape} --allowance 8")
   })
 }
+
+// A routine of this many words, which does nothing.
+fn idle(name: Str, words: Size) -> Text { "routine {name}|{"nop|".repeat(words - 1)}ret" }
+
+// Makes NAME.img from routines that are written with `|` between their lines.
+fn make_image(name: Str, routines: [Text]) {
+  write_file("{name}.s", routines.join("|").replace("|", "\n"))
+  expect run_command("assemble {name}.s -o {name}.img") == CommandResult {}
+}
+
+test "rivals that a handler calls once a frame are named, and moved apart" with scenarios {
+  with_tool(() => {
+    make_image("frame", [
+      "routine main|nop|nop|next:|call handler|jump next",
+      "routine handler|call decode|call check|nop|ret",
+      idle("decode", 4),
+      idle("spare", 12),
+      idle("check", 4),
+    ])
+
+    question = "frame.img --slots 4 --line-size 16 --critical handler"
+    expect run_command("analyze {question}") == printed("""
+      routine  address  certain hit  certain miss  unknown  never fetched
+      main     0x00000            3             1        0              0
+      handler  0x00010            3             0        1              0
+      decode   0x00020            3             1        0              0
+      spare    0x00030            0             0        0             12
+      check    0x00060            3             1        0              0
+      total                      12             3        1             12
+
+      Critical path: handler (10 runs)
+      Weighted possible misses: 21
+
+      weight  conflict
+          18  decode and check evict each other
+      """)
+    expect run_command("pad {question} --allowance 64 -o padded.img") == printed("""
+      gap  before  final address  misses left
+       16  check   0x00070                  3
+      No further gap was found that helps.
+
+                                before  after
+      weighted possible misses      21      3
+      conflicts                      1      0
+      bytes of padding               0     16
+
+      No routines evict each other on the critical path.
+      """)
+  })
+}
+
+test "a routine that evicts the handler between frames is named, and moved" with scenarios {
+  with_tool(() => {
+    make_image("between", [
+      "routine main|call setup|next:|call handler|call log|jnz r0, next|call finish|nop|nop|halt",
+      idle("handler", 12),
+      idle("spare", 12),
+      idle("setup", 4),
+      idle("finish", 4),
+      idle("log", 4),
+    ])
+
+    question = "between.img --slots 6 --line-size 16 --critical handler"
+    expect run_command("analyze {question}") == printed("""
+      routine  address  certain hit  certain miss  unknown  never fetched
+      main     0x00000            6             2        0              0
+      handler  0x00020            9             1        2              0
+      spare    0x00050            0             0        0             12
+      setup    0x00080            3             1        0              0
+      finish   0x00090            3             1        0              0
+      log      0x000a0            3             1        0              0
+      total                      24             6        2             12
+
+      Critical path: handler (10 runs)
+      Weighted possible misses: 12
+
+      weight  conflict
+           9  log evicts handler
+      """)
+    expect run_command("pad {question} --allowance 64 -o padded.img") == printed("""
+      gap  before  final address  misses left
+       16  log     0x000b0                  3
+      No further gap was found that helps.
+
+                                before  after
+      weighted possible misses      12      3
+      conflicts                      1      0
+      bytes of padding               0     16
+
+      No routines evict each other on the critical path.
+      """)
+  })
+}
