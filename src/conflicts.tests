@@ -1,5 +1,6 @@
 import random
 import ./batch { Shape }
+import ./between_model
 import ./count_model
 import ./critical { CriticalPath }
 import ./helpers { assembled, counted_program, random_critical, random_program, random_shape }
@@ -67,13 +68,14 @@ fn model_conflicts(
   by_line: Map<Size, Int>,
 ) -> Map<(Size, Size), Conflict> {
   found = model.explore_any_depth(program, shape.slots, shape.line_words)
-  var may_miss = Set<(Size, Int)>()        // A routine, and a line that it may miss in.
-  var evictions = Set<(Size, Int, Int)>()  // The same, and the line that's lost.
-  for address in count_model.critical_path(program, critical) {
+  var may_miss = Set<(Size, Int)>()  // A routine, and a line that it may miss in during a run.
+  var evictions = Set<(Size, Int, Int)>()  // A routine, its line, and the line that's lost.
+  on_path = Set.of(count_model.critical_path(program, critical))
+  for address in on_path.union(between_model.addresses(program, critical)) {
     line = address / shape.line_words
     for content in found[line % shape.slots][address] {
       if content == line { continue }
-      may_miss.add((program.routine_at(address), line))
+      if on_path.has(address) { may_miss.add((program.routine_at(address), line)) }
       if content is some(lost) and (by_line.get(lost) else 0) > 1 {
         evictions.add((program.routine_at(address), line, lost))
       }
@@ -82,13 +84,14 @@ fn model_conflicts(
 
   var expected = Map<(Size, Size), Conflict>()
   for (evictor, line, lost) in evictions {
+    times = if may_miss.has((evictor, line)) { by_line[line] } else { 10 }
     for victim in 0..program.routines.size {
       if not may_miss.has((victim, lost)) { continue }
       (first, second) = (min(evictor, victim), max(evictor, victim))
       edit conflict = expected.get_or_insert((first, second), Conflict { first, second })
       if evictor <= victim { conflict.first_evicts_second = true }
       if evictor >= victim { conflict.second_evicts_first = true }
-      conflict.weight += min(by_line[line], by_line[lost] - 1)
+      conflict.weight += min(times, by_line[lost] - 1)
     }
   }
 

@@ -1,6 +1,7 @@
 // The plain version of the weighted count, from the rules in NOTES.md. It works on sets of single
 // instructions, one line at a time, and uses none of the analyzer's code.
 import graph
+import ./between_model
 import ./image { Image }
 import ./model
 
@@ -22,6 +23,7 @@ type Paths {
   contents: model.Contents,
   reached: Places = Set(),            // From reset.
   runs: Map<Callee, Places> = Map(),  // All that one call of it can reach.
+  between: Set<Int> = Set(),          // The addresses between the critical routine's runs.
 }
 
 fn Paths.new(program: Image, slots: Size, line_words: Size) -> Paths {
@@ -51,7 +53,8 @@ pub fn counts(
   line_words: Size,
   critical: Size,
 ) -> List<Map<Size, Int>> {
-  paths = Paths.new(program, slots, line_words)
+  var paths = Paths.new(program, slots, line_words)
+  paths.between = between_model.addresses(program, critical)
   root = Callee.routine(critical)
   steps = Map.of(paths.runs[root].keys(), place => (place, paths.steps(place)))
   var starts: List<Place> = [paths.start(root)]
@@ -209,7 +212,10 @@ fn Paths.is_settled(self, line: Int, missed: Set<Int>) -> Bool {
 
 // How often a routine, or the recursion that it's part of, is entered.
 fn Paths.entries(self, callee: Callee, root: Callee, loops: [Places]) -> Int {
-  if @are_grouped(callee, root) { return 1 }
+  if @are_grouped(callee, root) {
+    return if @between.is_empty() { 1 } else { 10 }
+  }
+
   sites = @runs[root].filter(site => {
     @outside_callee(site) is some(called) and @are_grouped(called, callee)
   })
@@ -228,8 +234,14 @@ fn weighted(entries: Int, depth: Int) -> Int { min(entries * Int(10).pow(depth),
 fn Paths.count(self, root: Callee, loops: [Places]) -> Map<Size, Int> {
   var by_line = Map<Size, Int>()
   missed = @missed_lines(@runs[root])
+  missed_between = Set.of(@between.filter_map(address => @missed_line(:instruction(address))))
+  missed_in_pass = missed.union(missed_between)
   for line in missed {
-    if @is_settled(line, missed) { by_line[line] = 1 }
+    if @is_settled(line, missed_in_pass) {
+      by_line[line] = 1
+    } else if @is_settled(line, missed) {
+      by_line[line] = @entries(root, root, loops)
+    }
   }
 
   for index, each in loops {

@@ -112,6 +112,26 @@ test "no line really misses more than its count, if no loop runs more than ten t
   }
 }
 
+test "no line really misses more than its count in any ten runs in a row" (seed: u64) {
+  set_time_limit(120s)
+  var rng = random.new(seed)
+  (program, shape) = (counted_program(edit rng), random_shape(edit rng))
+  input = random_input(edit rng)
+
+  for critical, routine in program.routines {
+    runs = emulator.run(program, shape.slots, shape.line_words, input, critical).by_run
+    if runs.is_empty() { continue }
+    misses = counted(program, shape, routine.name)
+    by_run = runs.map(missed => times_by_line(missed, shape))
+    for first, in_first in by_run {
+      for line, _ in in_first {
+        times = by_run[first..].first_items(10).sum(in_run => in_run.get(line) else 0)
+        expect times <= (misses.by_line.get(line) else 0)
+      }
+    }
+  }
+}
+
 // In longer lines, a fetch that only misses on a loop's first pass can count for every pass.
 test "with one word in a line, a steady program's first run misses just as it's counted" (
   seed: u64,
