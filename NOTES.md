@@ -1,7 +1,6 @@
 # Notes
 
 ## Open questions about the spec
-- **Should evictions between one run of the handler and the next count?** Taken as no: `--critical` means one run. So if the handler calls two rivals once each, it's told that no routines evict each other, though they do on every frame. Padding for one run can also add misses to the loop around it (75 to 110 in ten frames, in one trial). Naming the routine with the loop avoids both. The alternative is to weigh the handler as if it ran repeatedly.
 - **Is a lower count enough, if a real run may miss more?** Taken as yes, as the spec's rule for moves says. A fetch that only misses on a loop's first pass can count for every pass, so a move can trade misses that never happen for ones that do (82 to 91 real misses, as the count fell from 101 to 92). The alternative is to analyze first passes separately, which is slower.
 - **May a gap be less than a whole line?** Taken as no. So a loop that would just fit the cache, but starts partway through a line, goes on evicting itself, though a few bytes would cure it. The alternative is to try aligning routines as well.
 - **Does "total padding" include gaps that the input already has?** Taken as yes, which is the stricter reading. An image that is already over the allowance is refused, and padding an image twice can't spend the allowance twice.
@@ -16,11 +15,16 @@
 4. Total padding stays within the allowance.
 5. All references follow their targets, so the padded program does what the original did.
 6. A damaged image is refused, and is never analyzed or rewritten.
+7. In up to ten runs in a row of a critical routine that repeats, no line really misses more often during those runs than its count, whatever runs between them, while each run keeps to README.md's bounds on loops and recursion.
 
 ## Other rules
 - Any branch may go either way, and a dispatch may call any entry of its table. Register values aren't tracked.
 - An instruction has one verdict, for all of its callers. Code that no path reaches is "never fetched", and can't be the critical path.
 - A possible miss is a fetch on the critical path that isn't a certain hit. It counts as often as it's expected to run, but a line that nothing in a loop or routine can evict counts once each time that's entered.
+- The critical routine repeats if some path begins another run of it after one has ended. A recursive call is part of the run that makes it, so the entry point never repeats.
+- An instruction is between runs if some path fetches it after one run has ended and before another begins. A routine that's only called before the first run and after the last isn't.
+- A routine that repeats is weighed as one loop of ten passes, however it's called. Each pass is one run, with the code between runs. A line that nothing in that loop can evict counts once, and any other counts ten times what it would in one run.
+- Fetches between runs can evict, but add no misses to the count. A routine that's only between runs is named for what it evicts, and never as a victim. For a conflict's weight, each of its lines that may miss is taken to miss ten times. `pad` tries gaps for these conflicts as for any other.
 - A dispatch table counts as a routine that calls one of its entries.
 - Recursion counts as a loop, and jumps back to the same place are one loop. If a loop can be entered at several places, one of them is taken to start each pass. Loops nested more than nine deep in one routine weigh no more, and no fetch weighs more than a billion.
 - An eviction is only a conflict if the evicted line is expected to miss more than once. A conflict's weight is an estimate for ranking, and the weights don't add up to the count. It goes by lines, so a routine that runs once can be named with the weight of a busy one that shares its line.

@@ -18,35 +18,40 @@ tmp/main pad tmp/link.img --slots 16 --line-size 16 --critical handle_frame \
 `analyze` counts each routine's verdicts, or shows every instruction's with `--listing`. It ends:
 
 ```
-Critical path: handle_frame
-Weighted possible misses: 56
+Critical path: handle_frame (10 runs)
+Weighted possible misses: 452
 
 weight  conflict
-    36  descramble and checksum evict each other
-     1  checksum evicts handle_frame
+   396  descramble and checksum evict each other
+    19  handle_frame and checksum evict each other
+     9  main evicts tune
 ```
 
 `state` shows the lines that must and may be cached just before one instruction. `pad` prints:
 
 ```
 gap  before    final address  misses left
- 48  checksum  0x00188                 19
+ 48  checksum  0x00188                 82
 No further gap was found that helps.
 
                           before  after
-weighted possible misses      56     19
-conflicts                      2      0
+weighted possible misses     452     82
+conflicts                      3      3
 bytes of padding               0     48
 
-No routines evict each other on the critical path.
+weight  conflict
+    36  on_quote and checksum evict each other
+    18  on_heartbeat and checksum evict each other
+     9  main evicts tune
 ```
 
 Addresses and sizes are in bytes. The exit code is 1 if the input is refused, and 2 for a bad option
 or a file that can't be read or written. Each command has `--help`.
 
-The critical path is **one run** of the `--critical` routine, with all that it calls. Evictions
-between one run and the next aren't reported, and `pad` may add to them. To count those too, name
-the routine that loops over it, or leave the option out to take the whole program.
+The critical path is the `--critical` routine with all that it calls, or the whole program if you
+leave the option out. If the routine can run again after it has ended, it's weighed as **ten runs**,
+with the code between them. That code is named for what it evicts, but its own misses don't count.
+Code that only runs before the first run or after the last plays no part.
 
 The count is an estimate, which takes each loop to run ten times. A layout with a lower count can
 still miss more in a real run. NOTES.md has the finer rules.
@@ -100,16 +105,19 @@ only tested.
 ## What's only tested
 The random programs have gaps, dispatch tables and recursion, and their lines are 1 to 24 words.
 - The verdicts and the cache's contents are exactly those of a model that tries every path, to any
-  depth of recursion. So are the conflicts and their weights, for any critical routine.
+  depth of recursion. So are the code between runs, the conflicts and their weights, for any
+  critical routine.
 - Each line's weighted count is exactly that of a plain model of the rules in NOTES.md, for any
   critical routine, and each kept move lowers the model's count. Where a loop can be entered at
   several places, any of them is accepted as its start.
-- On an emulator, no line misses more than its count in a run of the critical routine, while each
-  loop starts at most ten passes and each recursion makes at most ten calls in all. Loops that start
-  at the same instruction share their ten.
+- On an emulator, no line misses more than its count during any ten runs in a row of the critical
+  routine, whatever runs between them. That's while, in each run, each loop starts at most ten
+  passes and each recursion makes at most ten calls in all. Loops that start at the same instruction
+  share their ten.
 - If a program has no choices, runs each loop ten times and calls each routine from one place, the
-  count is exactly the emulator's for lines with no unknown fetch. With one word in a line it's
-  exact for all of them, and each kept move saves real misses. With longer lines, a kept move
+  whole program's count is exactly the emulator's for lines with no unknown fetch. With one word in
+  a line it's exact for all of them, as is the count for a routine that runs once or ten times, and
+  each move that's kept for the whole program saves real misses. With longer lines, a kept move
   sometimes adds real misses, even in such a program.
 - When `pad` says that no further gap helps, none does of any size that fits, just after the first
   of two rivals or just before the second. The search is greedy, and may still miss the best layout.

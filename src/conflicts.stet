@@ -1,5 +1,6 @@
-// Finds the routines that evict each other on the critical path.
+// Finds the routines that evict each other on the critical path, or evict it between its runs.
 import ./batch { Access, each_lane }
+import ./critical { CriticalPath }
 import ./flow { Flow }
 import ./misses { Misses }
 import ./solver { Solver }
@@ -18,13 +19,13 @@ pub data Conflict {
 //
 // A routine evicts a line if, on some path, it fetches another line into the slot while that one is
 // there. That only matters if the line is expected to miss more than once. Its victims are the
-// routines that may miss in the line.
-pub fn find(flow: Flow, misses: Misses, accesses: [Access]) -> List<Conflict> {
+// routines that may miss in the line on the path.
+pub fn find(flow: Flow, path: CriticalPath, misses: Misses, accesses: [Access]) -> List<Conflict> {
   var line_of: List<Size?> = List.filled(flow.nodes.size, none)  // By node, if it may miss.
   var victims = Map<Size, List<Size>>()
   for access in misses.possible {
     line_of[access.node] = access.line
-    if misses.by_line[access.line] > 1 {
+    if path.has(access.node) and misses.by_line[access.line] > 1 {
       victims.get_or_insert(access.line, []).push_unique(flow.nodes[access.node].procedure)
     }
   }
@@ -45,9 +46,12 @@ pub fn find(flow: Flow, misses: Misses, accesses: [Access]) -> List<Conflict> {
       }
 
       for (evictor, line), lost in evicted {
+        // A routine that's only between runs is taken to miss in its line once a pass.
+        is_on_path = path.has(flow.procedures[evictor].entry)
+        missed = if is_on_path { misses.by_line[line] } else { path.runs }
         each_lane(lost, lane => {
           // Each eviction takes a miss of the one line, and can cost a repeated miss of the other.
-          weight = min(misses.by_line[line], misses.by_line[lanes.lines[lane]] - 1)
+          weight = min(missed, misses.by_line[lanes.lines[lane]] - 1)
           for victim in victims[lanes.lines[lane]] { tally.add(evictor, victim, weight) }
         })
       }

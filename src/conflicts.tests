@@ -10,14 +10,15 @@ import ./model
 fn misses_and_conflicts(program: Image, shape: Shape, critical: Size) -> (Misses, List<Conflict>) {
   flow = Flow.new(program, shape.line_words)
   accesses = batch.accesses_of(flow, shape)
-  counted = misses.count(flow, CriticalPath.new(flow, critical), accesses)
-  (counted, find(flow, counted, accesses))
+  path = CriticalPath.new(flow, critical)
+  counted = misses.count(flow, path, accesses)
+  (counted, find(flow, path, counted, accesses))
 }
 
 // As in "f<>g 18" if each evicts the other, with lines of four words.
-fn described(source: Str, slots: Length) -> Text {
+fn described(source: Str, slots: Length, critical: Size = 0) -> Text {
   program = assembled(source)
-  (_, conflicts) = misses_and_conflicts(program, Shape { slots, line_words: 4 }, 0)
+  (_, conflicts) = misses_and_conflicts(program, Shape { slots, line_words: 4 }, critical)
   conflicts
     .map(each => {
       left = if each.second_evicts_first { "<" } else { "" }
@@ -58,6 +59,20 @@ test "a shared line's victims are the routines that may miss in it" {
   rest = "jump top|routine f|nop|ret|routine g|nop|ret|{leaves("x h")}"
   expect described("routine main|top:|call f|call g|call h|{rest}", 2) == "f<>h 18"
   expect described("routine main|top:|call g|call f|call h|{rest}", 2) == "g<>h 18"
+}
+
+test "a routine between runs is never a victim, even in a line that the path shares" {
+  rest = "routine f|nop|ret|routine g|nop|ret|{leaves("x h")}"
+  source = "routine main|top:|call f|call h|call g|call h|{"nop|".repeat(7)}jump top|{rest}"
+  expect described(source, 2, 1) == "f<h 9"
+}
+
+test "a routine between runs is taken to miss ten times, however busy either one is" {
+  // f's two lines evict each other a hundred times, and g's first evicts f's last.
+  f = "routine f|top:|{"nop|".repeat(9)}jz r0 top|nop|ret"
+  source =
+    "routine main|top:|call f|call g|nop|jump top|{f}|{leaves("x")}|routine g|top:|jz r0 top|ret"
+  expect described(source, 2, 1) == "f<>f 198, f<g 10, main>f 9"
 }
 
 // The conflicts by their pairs of routines, from what can be in each slot before each fetch.

@@ -1,6 +1,8 @@
-// The critical path: one run of a chosen routine, with all that it calls, and how often each part
-// of it is expected to run. None of this depends on where the routines are placed.
+// The critical path: a chosen routine, with all that it calls, and how often each part of it is
+// expected to run. If the routine repeats, it's weighed as one loop, whose passes are a run and the
+// code between runs. None of this depends on where the routines are placed.
 import graph { Components, Graph }
+import ./between
 import ./flow { Flow }
 import ./loops { Nest }
 
@@ -12,15 +14,17 @@ const max_weight = 1_000_000_000
 
 pub type Weight = Int where 0 <= it <= max_weight
 
-// A scope is a loop or a group. A group is a procedure, or several that call each other.
-// A Link says that one scope enters another, by a call or as a nested loop.
+// A scope is a loop, a group or the whole path. A group is a procedure, or several that call each
+// other. A Link says that one scope enters another, by a call or as a nested loop.
 pub data Link { outer: Size, inner: Size, times: Weight }
 
 pub data CriticalPath {
-  weights: List<Weight>,  // By node: how often it runs, which is 0 if it's off the path.
-  scopes: List<Size>,     // By node: the innermost scope that it's in.
+  runs: Weight,            // How many runs of the routine are weighed.
+  weights: List<Weight>,   // By node: how often it runs in them all, or 0 if it's off the path.
+  is_between: List<Bool>,  // By node: whether it's between runs. It may be on the path as well.
+  scopes: List<Size>,      // By node: the innermost scope that it's in.
   scope_count: Size,
-  root_scope: Size,
+  root_scope: Size,   // All the runs, with the code between them.
   links: List<Link>,  // All the links out of a scope come before any link into it.
 }
 
@@ -36,19 +40,28 @@ pub fn CriticalPath.new(flow: Flow, root: Size) -> CriticalPath {
   entries = calls.reachable([root]).map(index => Int(flow.procedures[index].entry))
   nest = loops.find(edges_with_recursion(flow, groups), entries, deepest_loop)
 
+  is_between = between.find(flow, root)
+
   // The groups are the first scopes, and the loops follow.
+  root_scope = groups.count + nest.loops.size
   var path = CriticalPath {
+    runs: if is_between.has(true) { loop_runs } else { 1 },
     weights: List.filled(flow.nodes.size, 0),
+    is_between,
     scopes: List.filled_by(flow.nodes.size, node => {
       nest.innermost[node].map(index => groups.count + index)
         else groups.labels[flow.nodes[node].procedure]
     }),
-    scope_count: groups.count + nest.loops.size,
-    root_scope: groups.labels[root],
+    scope_count: root_scope + 1,
+    root_scope,
     links: [],
   }
 
-  path.weigh(flow, groups, nest)
+  path.weigh(flow, groups, nest, groups.labels[root])
+  for node in 0..flow.nodes.size {
+    if path.is_between[node] and not path.has(node) { path.scopes[node] = root_scope }
+  }
+
   path
 }
 
@@ -81,14 +94,15 @@ fn edges_with_recursion(flow: Flow, groups: Components) -> Graph {
 }
 
 // Passes the weights down from callers to callees, and records the links on the way.
-fn CriticalPath.weigh(edit self, flow: Flow, groups: Components, nest: Nest) {
+fn CriticalPath.weigh(edit self, flow: Flow, groups: Components, nest: Nest, root_group: Size) {
   var loops_in = List.filled(groups.count, List<Size>())
   for index, each in nest.loops {
     loops_in[groups.labels[flow.nodes[each.header].procedure]].push(index)
   }
 
   var entered = List.filled(groups.count, Weight(0))
-  entered[@root_scope] = 1
+  entered[root_group] = @runs
+  @links.push(Link { outer: @root_scope, inner: root_group, times: @runs })
   for group in reverse 0..groups.count {
     if entered[group] == 0 { continue }
     for index in loops_in[group] {

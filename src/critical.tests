@@ -16,7 +16,14 @@ fn weights(source: Str, root: Size = 0) -> List<Int> {
 test "each loop multiplies by ten, and a routine adds up its calls" {
   source = "routine main|call f|top:|call f|jz r0 top|halt|nop|halt|routine f|top:|jz r0 top|ret"
   expect weights(source) == [1, 10, 10, 1, 0, 0, 110, 11]
-  expect weights(source, 1) == [0, 0, 0, 0, 0, 0, 10, 1]
+}
+
+test "a critical routine that repeats runs ten times, however it's called" {
+  rest = "halt|routine f|top:|jz r0 top|ret"
+  expect weights("routine main|call f|{rest}", 1) == [0, 0, 10, 1]
+
+  calls = each("call f|nop|call f", "call f|a:|call f|jz r0 a", "a:|call f|jz r0 a|jz r1 a")
+  expect weights("routine main|{calls}|{rest}", 1) == [0, 0, 0, 0, 100, 10]
 }
 
 test "any entry of a table may be the one that's called, however often it's listed" {

@@ -127,10 +127,11 @@ test "a damaged image or an impossible cache is refused" with scenarios {
 test "the critical path is a routine that's called" with scenarios {
   with_tool(() => {
     expect run_command("analyze a.img {shape} --critical check").stdout.ends_with("""
-      Critical path: check
-      Weighted possible misses: 1
+      Critical path: check (10 runs)
+      Weighted possible misses: 10
 
-      No routines evict each other on the critical path.
+      weight  conflict
+           9  decode evicts check
 
       """)
     expect run_command("analyze a.img {shape} --critical x")
@@ -314,6 +315,19 @@ test "a routine that evicts the handler between frames is named, and moved" with
       bytes of padding               0     16
 
       No routines evict each other on the critical path.
+      """)
+  })
+}
+
+test "a critical routine that doesn't repeat is weighed for one run" with scenarios {
+  with_tool(() => {
+    make_image("once", ["routine main|call f|top:|call g|jump top", idle("f", 1), idle("g", 1)])
+    expect run_command("analyze once.img --slots 1 --line-size 4 --critical f").stdout.ends_with("""
+      Critical path: f
+      Weighted possible misses: 1
+
+      No routines evict each other on the critical path.
+
       """)
   })
 }

@@ -1,5 +1,6 @@
 import random
 import ./batch { Shape }
+import ./between_model
 import ./count_model
 import ./emulator
 import ./helpers {
@@ -50,10 +51,11 @@ test "a fetch has one verdict, so it counts even if it only misses off the path"
   expect by_line(source, 4, "g") == [0, 1, 1]
 }
 
-test "rivals off the path only cost the first fetch" {
-  spin = "routine f|top:|nop|nop|jz r0 top|ret"
-  source = "routine main|top:|call f|call g|jz r0 top|halt|{spin}|{leaf("x")}|{leaf("g")}"
-  expect by_line(source, 2, "f") == [0, 1, 0, 0]
+test "a rival off the path costs a fetch in each run, but only if it's between runs" {
+  rest = "halt|routine f|top:|nop|nop|jz r0 top|ret|{leaf("x")}|{leaf("g")}"
+  expect by_line("routine main|top:|call f|call g|jz r0 top|{rest}", 2, "f") == [0, 10, 0, 0]
+  expect by_line("routine main|call g|top:|call f|jz r0 top|{rest}", 2, "f") == [0, 1, 0, 0]
+  expect by_line("routine main|top:|call f|jz r0 top|call g|{rest}", 2, "f") == [0, 1, 0, 0]
 }
 
 fn expect_model_counts(program: Image, shape: Shape, critical: Size) {
@@ -86,7 +88,11 @@ test "the counts are the plain model's at the limits of nesting and of weight" {
   tops = List.filled_by(11, depth => "l{depth}:|nop|").join("")
   jumps = List.filled_by(11, depth => "jz r0 l{10 - depth}|").join("")
   program = assembled("routine main|{tops}call f|{jumps}halt|routine f|top:|nop|jz r0 top|ret")
-  expect_model_counts(program, Shape { slots: each(1, 3, 24), line_words: 1 }, 0)
+  shape = Shape { slots: each(1, 3, 24), line_words: 1 }
+  expect_model_counts(program, shape, 0)
+
+  repeating = assembled("routine main|top:|call f|jump top|routine f|{tops}{jumps}ret")
+  expect_model_counts(repeating, shape, 1)
 }
 
 // How often each line is among these addresses.
@@ -96,7 +102,7 @@ fn times_by_line(addresses: [Int], shape: Shape) -> Map<Size, Int> {
   times
 }
 
-test "no line really misses more than its count, if no loop runs more than ten times" (seed: u64) {
+test "no line really misses more in one run than that run's part of its count" (seed: u64) {
   set_time_limit(120s)
   var rng = random.new(seed)
   (program, shape) = (counted_program(edit rng), random_shape(edit rng))
@@ -104,9 +110,10 @@ test "no line really misses more than its count, if no loop runs more than ten t
 
   for critical in [program.routine_at(program.entry), random_critical(edit rng, program)] {
     misses = counted(program, shape, program.routines[critical].name)
+    weighed_runs = if between_model.addresses(program, critical).is_empty() { 1 } else { 10 }
     for missed in emulator.run(program, shape.slots, shape.line_words, input, critical).by_run {
       for line, times in times_by_line(missed, shape) {
-        expect times <= (misses.by_line.get(line) else 0)
+        expect times <= (misses.by_line.get(line) else 0).ceil_div(weighed_runs)
       }
     }
   }
@@ -133,17 +140,24 @@ test "no line really misses more than its count in any ten runs in a row" (seed:
 }
 
 // In longer lines, a fetch that only misses on a loop's first pass can count for every pass.
-test "with one word in a line, a steady program's first run misses just as it's counted" (
-  seed: u64,
-) {
+test "with one word in a line, a steady program's runs miss just as they're counted" (seed: u64) {
   set_time_limit(120s)
   var rng = random.new(seed)
   (program, shape) = (steady_program(edit rng), Shape { slots: rng.between(1, 40), line_words: 1 })
   critical = random_critical(edit rng, program)
 
-  missed = emulator.run(program, shape.slots, 1, watched: critical).by_run[0]
-  expect counted(program, shape, program.routines[critical].name).by_line
-    == times_by_line(missed, shape)
+  counts = counted(program, shape, program.routines[critical].name).by_line
+  runs = emulator.run(program, shape.slots, 1, watched: critical).by_run
+  in_all = times_by_line(runs.flat_map(missed => missed), shape)
+  if runs.size <= 10 {
+    expect counts == in_all
+  } else {
+    // Ten runs stand for them all, and an outer loop's code is taken to be between every two.
+    in_first = times_by_line(runs[0], shape)
+    expect counts == Map.of(in_all.keys(), line => {
+      (line, if in_all[line] == 1 { 1 } else { 10 * in_first[line] })
+    })
+  }
 }
 
 test "a steady program's line misses just as it's counted, if no fetch of it is unknown" (

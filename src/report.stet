@@ -90,8 +90,9 @@ pub fn state(program: Image, shape: Shape, address: Address, residents: List<Res
   "Before the fetch of {subject}:\n" + unicode.format_table(rows, [:right])
 }
 
-pub fn critical_path(program: Image, critical: Size, misses: Int) -> Text {
-  "Critical path: {program.routines[critical].name}\n"
+pub fn critical_path(program: Image, critical: Size, runs: Int, misses: Int) -> Text {
+  repeats = if runs > 1 { " ({runs} runs)" } else { "" }
+  "Critical path: {program.routines[critical].name}{repeats}\n"
     + "Weighted possible misses: {misses.with_commas()}\n"
 }
 

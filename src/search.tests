@@ -211,8 +211,7 @@ test "the padded radio link really does miss less" {
   expect before.output.count(((port, _)) => port == 3) == 300 and after.output == before.output
 
   // Before, each word costs at least four misses. Afterwards, a frame has four in all. Those are
-  // lines that one run of the critical path evicts when it's done with them, which isn't a
-  // conflict.
+  // from the conflict that's left between on_quote and checksum.
   expect before.missed.size >= 4 * 300
   expect after.missed.size == 4 * 99 + Set.of(after.missed).size
 }

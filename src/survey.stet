@@ -20,4 +20,4 @@ pub fn Survey.new(program: Image, question: Question) -> Survey {
   Survey { flow, path, accesses, misses: counted }
 }
 
-pub fn Survey.conflicts(self) -> List<Conflict> { conflicts.find(@flow, @misses, @accesses) }
+pub fn Survey.conflicts(self) -> List<Conflict> { conflicts.find(@flow, @path, @misses, @accesses) }

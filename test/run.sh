@@ -21,18 +21,24 @@ expect_text() {
 expect_exit 0 "$PROGRAM" --help
 expect_text out usage
 
-# The radio link example, from its source to a layout without its conflict.
+# The radio link example, from its source to a layout without its heavy conflict.
 cache="--slots 16 --line-size 16 --critical handle_frame"
 expect_exit 0 "$PROGRAM" assemble "$(dirname "$0")/../examples/link.s" -o link.img
 expect_exit 0 "$PROGRAM" analyze link.img $cache
-expect_text out "Weighted possible misses: 56"
+expect_text out "Weighted possible misses: 452"
 expect_text out "descramble and checksum evict each other"
 
 expect_exit 0 "$PROGRAM" pad link.img $cache --allowance 128 -o padded.img
 expect_text out "48  checksum"
 expect_exit 0 "$PROGRAM" analyze padded.img $cache
-expect_text out "Weighted possible misses: 19"
-expect_text out "No routines evict each other"
+expect_text out "Weighted possible misses: 82"
+tail -n 4 out > left
+cmp left - <<END
+weight  conflict
+    36  on_quote and checksum evict each other
+    18  on_heartbeat and checksum evict each other
+     9  main evicts tune
+END
 
 # Padding it again changes nothing.
 expect_exit 0 "$PROGRAM" pad padded.img $cache --allowance 128 -o again.img
