@@ -331,3 +331,32 @@ test "a critical routine that doesn't repeat is weighed for one run" with scenar
       """)
   })
 }
+
+test "a routine that runs once isn't blamed like the busy one in its line" with scenarios {
+  with_tool(() => {
+    make_image("shared", [
+      "routine main|call setup|again:|call decode|call check|jump again",
+      idle("setup", 1),
+      idle("decode", 3),
+      idle("spare", 12),
+      idle("check", 1),
+    ])
+
+    expect run_command("analyze shared.img --slots 4 --line-size 16") == printed("""
+      routine  address  certain hit  certain miss  unknown  never fetched
+      main     0x00000            3             1        0              0
+      setup    0x00010            0             1        0              0
+      decode   0x00014            2             0        1              0
+      spare    0x00020            0             0        0             12
+      check    0x00050            0             1        0              0
+      total                       5             3        1             12
+
+      Critical path: main
+      Weighted possible misses: 22
+
+      weight  conflict
+          19  decode and check evict each other
+           1  check evicts setup
+      """)
+  })
+}
