@@ -3,7 +3,10 @@ import ./batch { Shape }
 import ./between_model
 import ./count_model
 import ./critical { CriticalPath }
-import ./helpers { assembled, counted_program, random_critical, random_program, random_shape }
+import ./emulator
+import ./helpers {
+  assembled, counted_program, random_critical, random_program, random_shape, steady_program,
+}
 import ./image { Image, Length }
 import ./model
 
@@ -75,12 +78,18 @@ test "a routine between runs is taken to miss ten times, however busy either one
   expect described(source, 2, 1) == "f<>f 198, f<g 10, main>f 9"
 }
 
+test "a routine that evicts once isn't blamed like the busy one in its line" {
+  rest = "routine f|nop|ret|routine g|nop|ret|{leaves("x y h")}"
+  source = "routine main|top:|call f|call h|jz r0 top|call g|{"nop|".repeat(3)}halt|{rest}"
+  expect described(source, 3) == "f<>h 19, g<>h 2"  // g adds 1 as evictor, and 1 as victim.
+}
+
 // The conflicts by their pairs of routines, from what can be in each slot before each fetch.
 fn model_conflicts(
   program: Image,
   shape: Shape,
   critical: Size,
-  by_line: Map<Size, Int>,
+  count: count_model.Count,
 ) -> Map<(Size, Size), Conflict> {
   found = model.explore_any_depth(program, shape.slots, shape.line_words)
   var may_miss = Set<(Size, Int)>()  // A routine, and a line that it may miss in during a run.
@@ -91,7 +100,7 @@ fn model_conflicts(
     for content in found[line % shape.slots][address] {
       if content == line { continue }
       if on_path.has(address) { may_miss.add((program.routine_at(address), line)) }
-      if content is some(lost) and (by_line.get(lost) else 0) > 1 {
+      if content is some(lost) and (count.by_line.get(lost) else 0) > 1 {
         evictions.add((program.routine_at(address), line, lost))
       }
     }
@@ -99,14 +108,20 @@ fn model_conflicts(
 
   var expected = Map<(Size, Size), Conflict>()
   for (evictor, line, lost) in evictions {
-    times = if may_miss.has((evictor, line)) { by_line[line] } else { 10 }
+    (times, share) = if may_miss.has((evictor, line)) {
+      (count.by_line[line], count.shares[(evictor, line)])
+    } else {
+      (10, 10)
+    }
+
     for victim in 0..program.routines.size {
       if not may_miss.has((victim, lost)) { continue }
       (first, second) = (min(evictor, victim), max(evictor, victim))
       edit conflict = expected.get_or_insert((first, second), Conflict { first, second })
       if evictor <= victim { conflict.first_evicts_second = true }
       if evictor >= victim { conflict.second_evicts_first = true }
-      conflict.weight += min(times, by_line[lost] - 1)
+      at_stake = min(times, count.by_line[lost] - 1)
+      conflict.weight += min(at_stake, min(share, count.shares[(victim, lost)]))
     }
   }
 
@@ -115,9 +130,12 @@ fn model_conflicts(
 
 fn expect_model_conflicts(program: Image, shape: Shape, critical: Size) {
   (counted, conflicts) = misses_and_conflicts(program, shape, critical)
-  expected = model_conflicts(program, shape, critical, counted.by_line)
-  expect Map.of(conflicts, each => ((each.first, each.second), each)) == expected
-  expect conflicts.size == expected.size and conflicts.map(each => -each.weight).is_sorted()
+  answers = count_model.counts(program, shape.slots, shape.line_words, critical)
+    .filter(count => count.by_line == counted.by_line)
+    .map(count => model_conflicts(program, shape, critical, count))
+  by_pair = Map.of(conflicts, each => ((each.first, each.second), each))
+  expect answers.has(by_pair)
+  expect conflicts.size == by_pair.size and conflicts.map(each => -each.weight).is_sorted()
 }
 
 test "the evictions are exactly those that trying every path gives" (seed: u64) {
@@ -139,4 +157,31 @@ test "the evictions are exact for a path that takes several batches" {
   long = ["f", "g", "h"].map(name => "routine {name}|{"nop|".repeat(100)}ret").join("|")
   program = assembled("routine main|top:|call f|call g|call h|jz r0 top|halt|{long}")
   expect_model_conflicts(program, Shape { slots: each(1, 50, 120), line_words: 2 }, 0)
+}
+
+// An eviction that costs a miss takes a fetch by each routine, of two lines in one slot.
+test "no conflict in a steady program weighs more than its routines really fetch" (seed: u64) {
+  set_time_limit(120s)
+  var rng = random.new(seed)
+  (program, shape) = (steady_program(edit rng), random_shape(edit rng))
+
+  // With a cache of one word, every fetch misses.
+  var fetches = List.filled(program.routines.size, Map<Size, Int>())  // By routine and line.
+  for address in emulator.run(program, 1, 1).missed {
+    fetches[program.routine_at(address)].increment(address / shape.line_words)
+  }
+
+  (_, conflicts) = misses_and_conflicts(program, shape, program.routine_at(program.entry))
+  for conflict in conflicts {
+    var most = 0
+    for line, times in fetches[conflict.first] {
+      for rival, rival_times in fetches[conflict.second] {
+        if line != rival and (line - rival) % shape.slots == 0 { most += min(times, rival_times) }
+      }
+    }
+
+    is_mutual = conflict.first_evicts_second and conflict.second_evicts_first
+    ways = if is_mutual and conflict.first != conflict.second { 2 } else { 1 }
+    expect 1 <= conflict.weight <= ways * most
+  }
 }

@@ -45,14 +45,15 @@ pub fn critical_path(program: Image, critical: Size) -> List<Int> {
   })
 }
 
-// Returns each line's count, leaving out those of 0. If a loop can be entered at several places,
-// the rules don't say which one starts a pass, so there's an answer for each way of choosing.
-pub fn counts(
-  program: Image,
-  slots: Size,
-  line_words: Size,
-  critical: Size,
-) -> List<Map<Size, Int>> {
+// Both leave out those of 0.
+pub data Count {
+  by_line: Map<Size, Int>,
+  shares: Map<(Size, Int), Int>,  // By routine and line: how often its possible misses there run.
+}
+
+// If a loop can be entered at several places, the rules don't say which one starts a pass, so
+// there's an answer for each way of choosing.
+pub fn counts(program: Image, slots: Size, line_words: Size, critical: Size) -> List<Count> {
   var paths = Paths.new(program, slots, line_words)
   paths.between = between_model.addresses(program, critical)
   root = Callee.routine(critical)
@@ -62,7 +63,9 @@ pub fn counts(
     if paths.outside_callee(place) is some(callee) { starts.push(paths.start(callee)) }
   }
 
-  nestings(steps, starts, paths.runs[root]).map(loops => paths.count(root, loops))
+  nestings(steps, starts, paths.runs[root]).map(loops => {
+    Count { by_line: paths.count(root, loops), shares: paths.shares(root, loops) }
+  })
 }
 
 fn Paths.owner(self, place: Place) -> Callee {
@@ -270,4 +273,15 @@ fn Paths.charge(self, edit by_line: Map<Size, Int>, outer: Places, inner: Set<In
       by_line.get_or_insert(line, 0) += times
     }
   }
+}
+
+fn Paths.shares(self, root: Callee, loops: [Places]) -> Map<(Size, Int), Int> {
+  var shares = Map<(Size, Int), Int>()
+  for place in @runs[root] {
+    if @missed_line(place) is some(line) and @owner(place) is :routine(routine) {
+      shares.get_or_insert((routine, line), 0) += @weight(place, root, loops)
+    }
+  }
+
+  shares
 }

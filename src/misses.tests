@@ -60,7 +60,8 @@ test "a rival off the path costs a fetch in each run, but only if it's between r
 
 fn expect_model_counts(program: Image, shape: Shape, critical: Size) {
   misses = counted(program, shape, program.routines[critical].name)
-  expect count_model.counts(program, shape.slots, shape.line_words, critical).has(misses.by_line)
+  answers = count_model.counts(program, shape.slots, shape.line_words, critical)
+  expect answers.map(answer => copy answer.by_line).has(misses.by_line)
   expect misses.total == misses.by_line.values().sum()
 }
 

@@ -176,8 +176,8 @@ test "each move lowers the plain model's count, for any critical path" (seed: u6
   for index, padded in layouts(plan) {
     after = count_model.counts(padded, shape.slots, shape.line_words, critical)
     total = plan.moves[index].misses
-    expect after.any(counts => counts.values().sum() == total)
-    expect before.any(counts => counts.values().sum() > total)
+    expect after.any(counts => counts.by_line.values().sum() == total)
+    expect before.any(counts => counts.by_line.values().sum() > total)
     before = after
   }
 }
