@@ -27,7 +27,8 @@
 - Fetches between runs can evict, but add no misses to the count. A routine that's only between runs is named for what it evicts, and never as a victim. For a conflict's weight, each of its lines that may miss is taken to miss ten times. `pad` tries gaps for these conflicts as for any other.
 - A dispatch table counts as a routine that calls one of its entries.
 - Recursion counts as a loop, and jumps back to the same place are one loop. If a loop can be entered at several places, one of them is taken to start each pass. Loops nested more than nine deep in one routine weigh no more, and no fetch weighs more than a billion.
-- An eviction is only a conflict if the evicted line is expected to miss more than once. A conflict's weight is an estimate for ranking, and the weights don't add up to the count. It goes by lines, so a routine that runs once can be named with the weight of a busy one that shares its line.
+- An eviction is only a conflict if the evicted line is expected to miss more than once. A conflict's weight is an estimate for ranking, and the weights don't add up to the count.
+- Each eviction adds to its conflict the evicting line's count, or one less than the evicted line's if that's lower, but no more than either routine's own share of its line. That share is the sum of how often the routine's possible misses in the line are expected to run, over all the runs that are weighed.
 - A move puts whole cache lines of padding before a routine, which shifts it and all the later ones. Routines keep their order, and existing gaps are never closed. So padding can't help a routine that evicts itself.
 - The padded image has to fit in memory, whatever the allowance.
 - The search tries a gap at up to `--tries` places, and says if that's why it stopped. The places are just after the first of two rivals, and just before the second. The same input always gives the same layout.

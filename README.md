@@ -119,6 +119,7 @@ The random programs have gaps, dispatch tables and recursion, and their lines ar
   a line it's exact for all of them, as is the count for a routine that runs once or ten times, and
   each move that's kept for the whole program saves real misses. With longer lines, a kept move
   sometimes adds real misses, even in such a program.
+- In such a program, no conflict weighs more than its two routines' real fetches could account for.
 - When `pad` says that no further gap helps, none does of any size that fits, just after the first
   of two rivals or just before the second. The search is greedy, and may still miss the best layout.
 - An emulator's run is a path in the proofs' sense, with the same hits, and a padded program gives

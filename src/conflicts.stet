@@ -22,11 +22,13 @@ pub data Conflict {
 // routines that may miss in the line on the path.
 pub fn find(flow: Flow, path: CriticalPath, misses: Misses, accesses: [Access]) -> List<Conflict> {
   var line_of: List<Size?> = List.filled(flow.nodes.size, none)  // By node, if it may miss.
-  var victims = Map<Size, List<Size>>()
-  for access in misses.possible {
-    line_of[access.node] = access.line
-    if path.has(access.node) and misses.by_line[access.line] > 1 {
-      victims.get_or_insert(access.line, []).push_unique(flow.nodes[access.node].procedure)
+  for access in misses.possible { line_of[access.node] = access.line }
+
+  shares = find_shares(flow, path, misses)
+  var victims = Map<Size, List<Victim>>()  // By line.
+  for (routine, line), share in shares {
+    if misses.by_line[line] > 1 {
+      victims.get_or_insert(line, []).push(Victim { routine, share })
     }
   }
 
@@ -47,12 +49,18 @@ pub fn find(flow: Flow, path: CriticalPath, misses: Misses, accesses: [Access]) 
 
       for (evictor, line), lost in evicted {
         // A routine that's only between runs is taken to miss in its line once a pass.
-        is_on_path = path.has(flow.procedures[evictor].entry)
-        missed = if is_on_path { misses.by_line[line] } else { path.runs }
+        missed = if shares.get((evictor, line)) is some(share) {
+          min(misses.by_line[line], share)
+        } else {
+          path.runs
+        }
+
         each_lane(lost, lane => {
           // Each eviction takes a miss of the one line, and can cost a repeated miss of the other.
           weight = min(missed, misses.by_line[lanes.lines[lane]] - 1)
-          for victim in victims[lanes.lines[lane]] { tally.add(evictor, victim, weight) }
+          for victim in victims[lanes.lines[lane]] {
+            tally.add(evictor, victim.routine, min(weight, victim.share))
+          }
         })
       }
     },
@@ -61,6 +69,21 @@ pub fn find(flow: Flow, path: CriticalPath, misses: Misses, accesses: [Access]) 
   var conflicts = tally.by_pair.values()
   conflicts.sort_by(conflict => (-conflict.weight, conflict.first, conflict.second))
   conflicts
+}
+
+type Victim { routine: Size, share: Int }
+
+// By routine and line: how often the routine's possible misses in the line are expected to run. It
+// can't be blamed for more than that, however busy the line's other routines are.
+fn find_shares(flow: Flow, path: CriticalPath, misses: Misses) -> Map<(Size, Size), Int> {
+  var shares = Map<(Size, Size), Int>()
+  for access in misses.possible {
+    if not path.has(access.node) { continue }
+    routine = flow.nodes[access.node].procedure
+    shares.get_or_insert((routine, access.line), 0) += path.weights[access.node]
+  }
+
+  shares
 }
 
 type Tally { by_pair: Map<(Size, Size), Conflict> = Map() }
