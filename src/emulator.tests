@@ -10,12 +10,14 @@ pub data Outcome {
 }
 
 // Runs a program until it halts. Every port reads from `input`, and reading past its end halts too.
+// With `wanders`, r0 is also read from there at every step, so any program ends, by any path.
 pub fn run(
   program: Image,
   slots: Size,
   line_words: Size,
   input: [u16] = [],
   watched: Size? = none,
+  wanders: Bool = false,
 ) -> Outcome {
   var outcome = Outcome {}, cached = Map<Int, Int>(), unread = input
   var registers = [u16(0); 16], memory = Map<u16, u16>(), stack = List<Int>()
@@ -38,6 +40,11 @@ pub fn run(
     }
 
     cached[line % slots] = line
+
+    if wanders {
+      registers[0] = unread.first() else return outcome
+      unread = unread[1..]
+    }
 
     instruction = program.code[address]
     (operand, b) = (instruction.operand, registers[instruction.b])

@@ -120,6 +120,19 @@ test "no line really misses more in one run than that run's part of its count" (
   }
 }
 
+// `runs` has the addresses that missed in each run of the routine.
+fn expect_within_counts(program: Image, shape: Shape, root: Str, runs: [List<Int>]) {
+  if runs.is_empty() { return }
+  misses = counted(program, shape, root)
+  by_run = runs.map(missed => times_by_line(missed, shape))
+  for first, in_first in by_run {
+    for line, _ in in_first {
+      times = by_run[first..].first_items(10).sum(in_run => in_run.get(line) else 0)
+      expect times <= (misses.by_line.get(line) else 0)
+    }
+  }
+}
+
 test "no line really misses more than its count in any ten runs in a row" (seed: u64) {
   set_time_limit(120s)
   var rng = random.new(seed)
@@ -128,15 +141,26 @@ test "no line really misses more than its count in any ten runs in a row" (seed:
 
   for critical, routine in program.routines {
     runs = emulator.run(program, shape.slots, shape.line_words, input, critical).by_run
-    if runs.is_empty() { continue }
-    misses = counted(program, shape, routine.name)
-    by_run = runs.map(missed => times_by_line(missed, shape))
-    for first, in_first in by_run {
-      for line, _ in in_first {
-        times = by_run[first..].first_items(10).sum(in_run => in_run.get(line) else 0)
-        expect times <= (misses.by_line.get(line) else 0)
-      }
-    }
+    expect_within_counts(program, shape, routine.name, runs)
+  }
+}
+
+test "ten runs in a row keep to the count on any path through tangled code" (
+  seed: u64,
+  is_recursive: Bool,
+) {
+  set_time_limit(120s)
+  var rng = random.new(seed)
+  (program, shape) = (random_program(edit rng, 5, 12, is_recursive), random_shape(edit rng))
+  for critical, routine in program.routines {
+    input = random_input(edit rng)
+    runs = emulator.run(program, shape.slots, shape.line_words, input, critical, true).by_run
+
+    // A run keeps to the bounds on loops and recursion if it fetches nothing more than ten times.
+    // With a cache of one word, every fetch misses, unless it jumped to itself.
+    fetches = emulator.run(program, 1, 1, input, critical, true).by_run
+    too_long = fetches.find_where(run => run.any(address => run.count(at => at == address) > 10))
+    expect_within_counts(program, shape, routine.name, runs[..(too_long else runs.size)])
   }
 }
 

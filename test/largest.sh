@@ -43,6 +43,17 @@ after=$("$PROGRAM" analyze padded.img $cache | misses)
 test "$after" -lt "$before"
 test $(($(wc -c < padded.img) - $(wc -c < large.img))) -le 4096
 
+# r7 loops, so a quarter of the program is between the runs of r120. That code would take every
+# slot of the cache above, whatever the gaps.
+question="--slots 512 --line-size 64 --critical r120"
+"$PROGRAM" pad large.img $question --allowance 4096 -o padded.img > report
+"$PROGRAM" analyze padded.img $question > analysis
+grep -q 'r120 (10 runs)' analysis
+before=$("$PROGRAM" analyze large.img $question | misses)
+after=$(misses < analysis)
+test "$after" -lt "$before"
+tr -d , < report | grep -q "^weighted possible misses  *$before  *$after$"
+
 # A flow is checked against its image on every run, which has to stay quick for the largest table.
 awk 'BEGIN {
   printf "table all"
@@ -52,3 +63,10 @@ awk 'BEGIN {
 }' > table.s
 "$PROGRAM" assemble table.s -o table.img
 "$PROGRAM" state table.img r65533 $cache | grep -q 'must    0x00000  main'
+
+# In a loop, all of that table is between the runs of any one entry.
+sed 's/^dispatch/top:\ndispatch/; s/^halt/jump top/' table.s > looped.s
+"$PROGRAM" assemble looped.s -o looped.img
+"$PROGRAM" analyze looped.img $cache --critical r65533 > analysis
+test "$(misses < analysis)" = 10
+grep -q '9  r4078 evicts r65533' analysis
