@@ -1,17 +1,9 @@
 # Notes
 
-## Open questions about the spec
-- **Is a lower count enough, if a real run may miss more?** Taken as yes, as the spec's rule for moves says. A fetch that only misses on a loop's first pass can count for every pass, so a move can trade misses that never happen for ones that do (82 to 91 real misses, as the count fell from 101 to 92). The alternative is to analyze first passes separately, which is slower.
-- **May a gap be less than a whole line?** Taken as no. So a loop that would just fit the cache, but starts partway through a line, goes on evicting itself, though a few bytes would cure it. The alternative is to try aligning routines as well.
-- **Does "total padding" include gaps that the input already has?** Taken as yes, which is the stricter reading. An image that is already over the allowance is refused, and padding an image twice can't spend the allowance twice.
-- **Does "fewer conflicts" count pairs of routines?** Taken as no: it's judged by the weighted count of possible misses, as the spec's rule for moves says. A move may trade one heavy conflict for several light ones, so the number of pairs can rise. `pad` shows both figures.
-- **Where do the critical path and its weights come from?** The user names one routine, and the path is one run of it with all that it calls. The weights are estimated from the code's loops, and not from a profile. So they can be far too low, as for a routine that calls itself twice (52 for a real 2,047).
-- **Is the link handler an interrupt?** Taken as no. The invented processor has no interrupts, and its cache is empty at reset. With interrupts, far fewer hits would be certain.
-
 ## Rules that must always hold
 1. A fetch is called a certain hit only if its line is present on every path.
 2. A fetch is called a certain miss only if its line is absent on every path, and "never fetched" only if no path reaches it.
-3. A move is kept only when it lowers the weighted count of possible misses.
+3. A move is kept only when it lowers the weighted count of possible misses that `analyze` prints.
 4. Total padding stays within the allowance.
 5. All references follow their targets, so the padded program does what the original did.
 6. A damaged image is refused, and is never analyzed or rewritten.
@@ -19,17 +11,22 @@
 
 ## Other rules
 - Any branch may go either way, and a dispatch may call any entry of its table. Register values aren't tracked.
-- An instruction has one verdict, for all of its callers. Code that no path reaches is "never fetched", and can't be the critical path.
-- A possible miss is a fetch on the critical path that isn't a certain hit. It counts as often as it's expected to run, but a line that nothing in a loop or routine can evict counts once each time that's entered.
+- The processor has no interrupts, so the link handler isn't one, and its cache is empty at reset.
+- An instruction has one verdict, for all of its callers, and what it may evict is judged for all of them too. Code that no path reaches is "never fetched", and can't be the critical path.
+- The user names one routine, and the critical path is that routine with all that it calls. Its weights are estimated from the code's loops, and not from a profile.
+- A possible miss is a fetch on the critical path that isn't a certain hit. It counts as often as it's expected to run, but a line that nothing in a loop or routine can evict counts once each time that's entered. Any other line of its slot that may miss there is taken to be able to evict it.
 - The critical routine repeats if some path begins another run of it after one has ended. A recursive call is part of the run that makes it, so the entry point never repeats.
 - An instruction is between runs if some path fetches it after one run has ended and before another begins. A routine that's only called before the first run and after the last isn't.
 - A routine that repeats is weighed as one loop of ten passes, however it's called. Each pass is one run, with the code between runs. A line that nothing in that loop can evict counts once, and any other counts ten times what it would in one run.
 - Fetches between runs can evict, but add no misses to the count. A routine that's only between runs is named for what it evicts, and never as a victim. For a conflict's weight, each of its lines that may miss is taken to miss ten times. `pad` tries gaps for these conflicts as for any other.
 - A dispatch table counts as a routine that calls one of its entries.
-- Recursion counts as a loop, and jumps back to the same place are one loop. If a loop can be entered at several places, one of them is taken to start each pass. Loops nested more than nine deep in one routine weigh no more, and no fetch weighs more than a billion.
+- Recursion counts as a loop, and jumps back to the same place are one loop. If a loop can be entered at several places, one of them is taken to start each pass. Loops nested more than nine deep in one routine weigh no more, and no fetch weighs more than a billion, over all the runs that are weighed.
 - An eviction is only a conflict if the evicted line is expected to miss more than once. A conflict's weight is an estimate for ranking, and the weights don't add up to the count.
 - Each eviction adds to its conflict the evicting line's count, or one less than the evicted line's if that's lower, but no more than either routine's own share of its line. That share is the sum of how often the routine's possible misses in the line are expected to run, over all the runs that are weighed.
-- A move puts whole cache lines of padding before a routine, which shifts it and all the later ones. Routines keep their order, and existing gaps are never closed. So padding can't help a routine that evicts itself.
+- A lower count is enough to keep a move, even if a real run then misses more. A fetch that only misses on a loop's first pass can count for every pass.
+- "Fewer conflicts" is judged by the count, and not by pairs of routines. A move may trade one heavy conflict for several light ones. `pad` shows both figures.
+- A move puts whole cache lines of padding before a routine, which shifts it and all the later ones. Routines keep their order, and existing gaps are never closed. So padding can't help a routine that evicts itself, even if aligning it would.
+- Total padding includes the gaps that the input already has. An image that's already over the allowance is refused, and padding an image twice can't spend the allowance twice.
 - The padded image has to fit in memory, whatever the allowance.
 - The search tries a gap at up to `--tries` places, and says if that's why it stopped. The places are just after the first of two rivals, and just before the second. The same input always gives the same layout.
 - It starts with a sample of sizes, but weighs every size that fits before it says that no gap helps. That takes a try for each 64 sizes at each place.

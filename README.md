@@ -51,10 +51,11 @@ or a file that can't be read or written. Each command has `--help`.
 The critical path is the `--critical` routine with all that it calls, or the whole program if you
 leave the option out. If the routine can run again after it has ended, it's weighed as **ten runs**,
 with the code between them. That code is named for what it evicts, but its own misses don't count.
-Code that only runs before the first run or after the last plays no part.
+Code that only runs before the first run or after the last is neither counted nor named.
 
-The count is an estimate, which takes each loop to run ten times. A layout with a lower count can
-still miss more in a real run. NOTES.md has the finer rules.
+The count is an estimate, which takes each loop to run ten times. It can be far too low, as for a
+routine that calls itself twice (52 for a real 2,047), and a layout with a lower count can still
+miss more in a real run. NOTES.md has the finer rules.
 
 ## Lark
 It has 256 KiB of code, 4-byte instructions and sixteen 16-bit registers. Data and return addresses
@@ -113,7 +114,8 @@ The random programs have gaps, dispatch tables and recursion, and their lines ar
 - On an emulator, no line misses more than its count during any ten runs in a row of the critical
   routine, whatever runs between them. That's while, in each run, each loop starts at most ten
   passes and each recursion makes at most ten calls in all. Loops that start at the same instruction
-  share their ten.
+  share their ten. No fetch weighs more than a billion, so the bound also stops there, and ten runs
+  of loops that nest nine deep can pass it.
 - If a program has no choices, runs each loop ten times and calls each routine from one place, the
   whole program's count is exactly the emulator's for lines with no unknown fetch. With one word in
   a line it's exact for all of them, as is the count for a routine that runs once or ten times, and
