@@ -111,7 +111,7 @@ The random programs have gaps, dispatch tables and recursion, and their lines ar
 - Each line's weighted count is exactly that of a plain model of the rules in NOTES.md, for any
   critical routine, and each kept move lowers the model's count. Where a loop can be entered at
   several places, any of them is accepted as its start.
-- On an emulator, no line misses more than its count during any ten runs in a row of the critical
+- On an emulator, no line misses more than its count during up to ten runs in a row of the critical
   routine, whatever runs between them. That's while, in each run, each loop starts at most ten
   passes and each recursion makes at most ten calls in all. Loops that start at the same instruction
   share their ten. No fetch weighs more than a billion, so the bound also stops there, and ten runs
