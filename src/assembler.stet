@@ -123,7 +123,7 @@ fn Outline.instruction(self, statement: Statement, labels: Scope) -> Instruction
     b: if opcode.registers >= 2 { statement.register(arguments[1]) } else { 0 },
     operand: match opcode.operand {
       :unused => 0
-      :number => statement.number(arguments[count - 1])
+      :number => parse_u16(arguments[count - 1], statement.line)
       :label => u16(@look_up(statement, labels, arguments[count - 1]))
       :routine => u16(@look_up(statement, :routines, arguments[count - 1]))
       :dispatch_table => u16(@look_up(statement, :tables, arguments[count - 1]))
@@ -136,9 +136,9 @@ fn Statement.register(self, word: Str) -> Register {
   fail @mistake("{word} isn't a register from r0 to r15")
 }
 
-fn Statement.number(self, word: Str) -> u16 {
+pub fn parse_u16(word: Str, line: Int) -> u16 fails Mistake {
   if parse_number(word) is some(number) and number <= 0xffff { return u16(number) }
-  fail @mistake("{word} isn't a number from 0 to 65535")
+  fail Mistake { line, message: "{word} isn't a number from 0 to 65535" }
 }
 
 // Reads a decimal number, or a hexadecimal one that begins with 0x.

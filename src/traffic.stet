@@ -1,0 +1,27 @@
+// Reads captured input. Each line is a port, and then one or more values for it to deliver.
+//
+//   1 1                ; the radio locks
+//   0 1 3 7 0x64 0x65
+import ./assembler { Mistake }
+
+// By port, up to the highest that has any: its values, in the order that it delivers them.
+pub data Traffic { by_port: List<List<u16>> }
+
+pub fn Traffic.parse(text: Str) -> Traffic fails Mistake {
+  var by_port = List<List<u16>>()
+  for index, line in text.lines() {
+    numbers = line.cut(';').0.words().map(word => assembler.parse_u16(word, index + 1))
+    port = numbers.first() else continue
+    if numbers.size == 1 {
+      fail Mistake { line: index + 1, message: "expected a port and then at least one value" }
+    }
+
+    by_port.grow_to(Int(port) + 1, [])
+    by_port[port].extend(numbers[1..])
+  }
+
+  Traffic { by_port }
+}
+
+// Returns what a port delivers after `taken` earlier values, or none if it has run out.
+pub fn Traffic.value(self, port: u16, taken: Size) -> u16? { (try @by_port.get(port)).get(taken) }
