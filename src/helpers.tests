@@ -1,8 +1,10 @@
 import random { Rng }
 import ./assembler
 import ./batch { Shape }
-import ./image { Image }
+import ./image { Image, Routine }
+import ./isa { Instruction, Opcode }
 import ./model
+import ./traffic { Traffic }
 
 // Assembles a program that's written with `|` between its lines.
 pub fn assembled(source: Str) -> Image { assembler.assemble(source.replace("|", "\n")) }
@@ -173,3 +175,44 @@ pub fn random_critical(edit rng: Rng, program: Image) -> Size {
 }
 
 pub fn random_input(edit rng: Rng) -> List<u16> { List.filled_by(500, _ => u16(rng.below(2))) }
+
+// Mostly zeros and ones, which choose among branches and a table's entries. The rest are at edges.
+fn random_value(edit rng: Rng) -> u16 {
+  u16(if rng.below(8) > 0 { rng.below(2) } else { [2, 15, 16, 0x8000, 0xffff][rng.below(5)] })
+}
+
+// For the first three ports.
+pub fn random_traffic(edit rng: Rng) -> Traffic {
+  Traffic {
+    by_port: List.filled_by(3, _ => List.filled_by(rng.below(60), _ => random_value(edit rng))),
+  }
+}
+
+// A program whose path depends on its traffic, and may never end. Either it's tangled and computes
+// on r0 and r1, or it's a counted program that's called over and over.
+pub fn replayable_program(edit rng: Rng) -> Image {
+  if rng.below(2) == 0 { return in_a_loop(counted_program(edit rng)) }
+
+  program = in_a_loop(random_program(edit rng, 4, 12, rng.below(2) == 0))
+  computing = Opcode.all.filter(each => each.registers == 2 or each.operand is :number)
+  code = program.code.map(instruction => {
+    if instruction.opcode != :nop { return instruction }
+    opcode = if rng.below(3) == 0 { Opcode.input } else { computing[rng.below(computing.size)] }
+    operand = if opcode is :input { u16(rng.below(3)) } else { random_value(edit rng) }
+    Instruction { opcode, a: u8(rng.below(3) / 2), b: u8(rng.below(2)), operand }
+  })
+
+  Image.new(code, program.routines, program.tables, program.entry)
+}
+
+// Adds a new entry point, which calls the old one again whenever that returns.
+fn in_a_loop(program: Image) -> Image {
+  start = program.code.size
+  forever: List<Instruction> = [
+    Instruction { opcode: :call, operand: u16(program.entry) },
+    Instruction { opcode: :jump, operand: u16(start) },
+  ]
+
+  routine = Routine { name: "forever", start, size: 2 }
+  Image.new(program.code + forever, program.routines + [routine], program.tables, start)
+}

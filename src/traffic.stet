@@ -22,6 +22,3 @@ pub fn Traffic.parse(text: Str) -> Traffic fails Mistake {
 
   Traffic { by_port }
 }
-
-// Returns what a port delivers after `taken` earlier values, or none if it has run out.
-pub fn Traffic.value(self, port: u16, taken: Size) -> u16? { (try @by_port.get(port)).get(taken) }

@@ -1,13 +1,11 @@
 test "each port delivers its own values, in the file's order" {
   traffic = Traffic.parse("; a comment\n2 7 0x10\n\n0 65535 ; 5\r\n \t\n0x2\t0 0xFFff;")
   expect traffic.by_port == [[65535], [], [7, 16, 0, 65535]]
-  expect traffic.value(2, 1) == 16 and traffic.value(2, 4) is none
-  expect traffic.value(each(1, 3, 65535), 0) is none
 }
 
 test "a file may be empty, or name the last port" {
   expect Traffic.parse("").by_port.is_empty()
-  expect Traffic.parse("65535 9").value(65535, 0) == 9
+  expect Traffic.parse("65535 9").by_port[65535] == [9]
 }
 
 test "a word that isn't a 16-bit number is refused by its line" {
