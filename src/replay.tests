@@ -1,0 +1,120 @@
+import random { Rng }
+import ./cache
+import ./emulator
+import ./helpers { assembled, random_critical, random_shape, random_traffic, replayable_program }
+import ./image { Length }
+
+// With lines of one word. The critical routine is f.
+fn replayed(source: Str, slots: Length, capture: Str = "", steps: Steps = 1000) -> Replay {
+  program = assembled(source)
+  critical = program.find_named("f") else panic("the source has a routine f")
+  workload = Workload { traffic: Traffic.parse(capture), steps }
+  Replay.new(program, Shape { slots, line_words: 1 }, critical, workload)
+}
+
+const frames = "routine main|top:|in r0 5|call f|jump top|routine f|nop|ret"
+
+test "the instruction that ends a replay is fetched, and outranks the last step" {
+  starved = replayed(frames, 8, "5 1 1", each(11, 12))
+  expect starved.stop == :starved(5) and starved.fetches == [3, 2, 2, 2, 2]
+  expect replayed(frames, 8, "5 1 1", 10).stop is none
+
+  halting = "routine main|call f|halt|routine f|ret"
+  expect replayed(halting, 8, steps: 3).stop == :halted
+  expect replayed(halting, 8, steps: 2).stop is none
+}
+
+test "a run is from its first fetch to its ret, and counts if it's unfinished" {
+  expect replayed(frames, 1, "5 1 1", 2).by_run == []
+  expect replayed(frames, 1, "5 1 1", 3).by_run == [1]
+  expect replayed(frames, 1, "5 1 1", 7).by_run == [2]
+  expect replayed(frames, 1, "5 1 1", 8).by_run == [2, 1]
+  expect replayed(frames, 8, "5 1 1").by_run == [2, 0]
+}
+
+test "neither a recursive call nor a jump back to the start begins a run" {
+  calls = "routine main|call f|call f|halt|routine f|top:|in r0 0"
+  expect replayed("{calls}|jnz r0 top|ret", 1, "0 1 1 0 0").by_run == [7, 3]
+
+  // The first run has 11 fetches, but its last three are of the same ret.
+  expect replayed("{calls}|jz r0 out|call f|out:|ret", 1, "0 1 1 0 0").by_run == [9, 3]
+}
+
+test "a routine that's only fetched outside the runs wasn't run" {
+  source =
+    "routine main|call g|call f|call g|halt|routine f|jz r0 out|call g|out:|ret|routine g|ret"
+  expect replayed(source, 1).was_run == [false, true, false]
+}
+
+type Case { program: Image, shape: Shape, critical: Size, workload: Workload }
+
+fn Case.random(edit rng: Rng) -> Case {
+  program = replayable_program(edit rng)
+  workload = Workload { traffic: random_traffic(edit rng), steps: rng.between(1, 600) }
+  Case {
+    program,
+    shape: random_shape(edit rng),
+    critical: random_critical(edit rng, program),
+    workload,
+  }
+}
+
+fn Case.replay(self) -> Replay { Replay.new(@program, @shape, @critical, @workload) }
+
+fn Case.emulate(self) -> emulator.Outcome {
+  emulator.run(
+    @program,
+    @shape.slots,
+    @shape.line_words,
+    watched: @critical,
+    ports: @workload.traffic.by_port,
+    steps: @workload.steps,
+  )
+}
+
+// By fetch: whether the critical routine is among those that have been called and haven't returned.
+fn Case.during_runs(self, path: [Int]) -> List<Bool> {
+  var callers = List<Size>()
+  path.map(address => {
+    routine = @program.routine_at(address)
+    is_in_run = routine == @critical or callers.has(@critical)
+    if @program.code[address].opcode is :call | :dispatch { callers.push(routine) }
+    if @program.code[address].opcode is :ret { _ = callers.pop() }
+    is_in_run
+  })
+}
+
+test "the fetches, the misses and the runs are exactly the emulator's" (seed: u64) {
+  set_time_limit(120s)
+  var rng = random.new(seed)
+  case = Case.random(edit rng)
+  (replay, real) = (case.replay(), case.emulate())
+  expect (replay.stop is none) == real.is_cut_short
+  expect replay.by_run == real.by_run.map(missed => Int(missed.size))
+  expect replay.total == real.by_run.sum(missed => missed.size)
+
+  path = real.fetched.map(each => Int(each.0))
+  for address in 0..case.program.code.size {
+    expect replay.fetches[address] == path.count(each => each == address)
+    expect replay.misses[address] == real.missed.count(each => each == address)
+  }
+
+  var was_run = List.filled(case.program.routines.size, false)
+  for step, is_in_run in case.during_runs(path) {
+    if is_in_run { was_run[case.program.routine_at(path[step])] = true }
+  }
+
+  expect replay.was_run == was_run
+}
+
+test "no replay contradicts a verdict" (seed: u64) {
+  set_time_limit(120s)
+  var rng = random.new(seed)
+  case = Case.random(edit rng)
+  replay = case.replay()
+  for address, verdict in cache.classify(case.program, case.shape) {
+    if verdict is :hit { expect replay.misses[address] == 0 }
+    if verdict is :miss { expect replay.misses[address] == replay.fetches[address] }
+    if verdict is :unreached { expect replay.fetches[address] == 0 }
+  }
+}
