@@ -6,7 +6,7 @@ import ./misses { Misses }
 import ./solver { Solver }
 
 // `first` and `second` are the indexes of routines, in order. They're the same if a routine evicts
-// itself. `weight` estimates the misses at stake, and is only for ranking.
+// itself. `weight` is the misses at stake. Unless they were replayed, it's only for ranking.
 pub data Conflict {
   first: Size,
   second: Size,
@@ -32,7 +32,7 @@ pub fn find(flow: Flow, path: CriticalPath, misses: Misses, accesses: [Access]) 
     }
   }
 
-  var tally = Tally {}, solver = Solver.new(flow)
+  var tally = Tally.new(), solver = Solver.new(flow)
   batch.each_batch(
     accesses,
     access => victims.has(access.line),
@@ -66,9 +66,7 @@ pub fn find(flow: Flow, path: CriticalPath, misses: Misses, accesses: [Access]) 
     },
   )
 
-  var conflicts = tally.by_pair.values()
-  conflicts.sort_by(conflict => (-conflict.weight, conflict.first, conflict.second))
-  conflicts
+  tally.ranked()
 }
 
 type Victim { routine: Size, share: Int }
@@ -86,12 +84,21 @@ fn find_shares(flow: Flow, path: CriticalPath, misses: Misses) -> Map<(Size, Siz
   shares
 }
 
-type Tally { by_pair: Map<(Size, Size), Conflict> = Map() }
+pub type Tally { by_pair: Map<(Size, Size), Conflict> }
 
-fn Tally.add(edit self, evictor: Size, victim: Size, weight: Int) {
+pub fn Tally.new() -> Tally { Tally { by_pair: Map() } }
+
+pub fn Tally.add(edit self, evictor: Size, victim: Size, weight: Int) {
   (first, second) = (min(evictor, victim), max(evictor, victim))
   edit conflict = @by_pair.get_or_insert((first, second), Conflict { first, second })
   if evictor == first { conflict.first_evicts_second = true }
   if evictor == second { conflict.second_evicts_first = true }
   conflict.weight += weight
+}
+
+// Returns the conflicts, heaviest first.
+pub fn Tally.ranked(self) -> List<Conflict> {
+  var conflicts = @by_pair.values()
+  conflicts.sort_by(conflict => (-conflict.weight, conflict.first, conflict.second))
+  conflicts
 }

@@ -1,5 +1,6 @@
 // Replays traffic through a program and a real cache, and counts what misses.
 import ./batch { Shape }
+import ./conflicts { Tally }
 import ./image { Image }
 import ./machine { Machine, Stop }
 import ./traffic { Traffic }
@@ -10,12 +11,13 @@ pub type Steps = Int where 1 <= it <= 100_000_000, "must be from 1 to 100000000"
 pub data Workload { traffic: Traffic, steps: Steps }
 
 pub data Replay {
-  stop: Stop? = none,      // This is none if the steps ran out.
-  fetches: List<Int>,      // By address, over the whole replay.
-  misses: List<Int>,       // The same, for those that missed.
-  total: Int = 0,          // The misses during runs of the critical routine.
-  by_run: List<Int> = [],  // The same, for each run.
-  was_run: List<Bool>,     // By routine: whether any run fetched it.
+  stop: Stop? = none,          // This is none if the steps ran out.
+  fetches: List<Int>,          // By address, over the whole replay.
+  misses: List<Int>,           // The same, for those that missed.
+  total: Int = 0,              // The misses during runs of the critical routine.
+  by_run: List<Int> = [],      // The same, for each run.
+  was_run: List<Bool>,         // By routine: whether any run fetched it.
+  tally: Tally = Tally.new(),  // The misses during runs, by who evicted their lines.
 }
 
 // `critical` is the index of a routine.
@@ -29,6 +31,9 @@ pub fn Replay.new(program: Image, shape: Shape, critical: Size, workload: Worklo
   routine_of = routines_by_address(program)
   var machine = Machine.new(program, workload.traffic)
   var cached: List<Size?> = List.filled(shape.slots, none)  // By slot.
+
+  // By line: the routine that last evicted it, if that was since the first run began.
+  var evictors: List<Size?> = List.filled(program.code.size, none)
   var run_depth: Size? = none  // The depth of calls at which the current run began.
   for _ in 0..workload.steps {
     address = machine.address
@@ -50,7 +55,10 @@ pub fn Replay.new(program: Image, shape: Shape, critical: Size, workload: Worklo
       if is_in_run {
         replay.total += 1
         replay.by_run[replay.by_run.size - 1] += 1
+        if evictors[line] is some(evictor) { replay.tally.add(evictor, routine, 1) }
       }
+
+      if evicted is some(lost) and not replay.by_run.is_empty() { evictors[lost] = routine }
     }
 
     replay.stop = machine.step()

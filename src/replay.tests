@@ -1,5 +1,6 @@
 import random { Rng }
 import ./cache
+import ./conflicts { Conflict }
 import ./emulator
 import ./helpers { assembled, random_critical, random_shape, random_traffic, replayable_program }
 import ./image { Length }
@@ -44,6 +45,30 @@ test "a routine that's only fetched outside the runs wasn't run" {
   source =
     "routine main|call g|call f|call g|halt|routine f|jz r0 out|call g|out:|ret|routine g|ret"
   expect replayed(source, 1).was_run == [false, true, false]
+}
+
+// As in "f>g 2", if f evicts g and not the other way around.
+fn blamed(source: Str, slots: Length) -> List<Text> {
+  names = assembled(source).routines.map(routine => routine.name)
+  replayed(source, slots).tally.ranked().map(each => {
+    left = if each.second_evicts_first { "<" } else { "" }
+    right = if each.first_evicts_second { ">" } else { "" }
+    "{names[each.first]}{left}{right}{names[each.second]} {each.weight}"
+  })
+}
+
+test "an eviction is blamed from the first run's first fetch on" {
+  // With five slots, g and h share the slot of f's first instruction.
+  rest = "routine f|nop|call g|ret|routine unused|nop|ret|routine g|ret"
+    + "|routine spare|nop|nop|nop|ret|routine h|ret"
+  expect blamed("routine main|call g|call f|halt|{rest}", 5) == ["f>g 1"]
+  expect blamed("routine main|call g|call h|call f|halt|{rest}", 5) == []
+}
+
+test "a routine between runs is blamed for what it evicts, but is never a victim" {
+  source = "routine main|call f|call g|call f|call g|halt|routine f|ret"
+    + "|routine unused|nop|nop|nop|nop|ret|routine g|ret"
+  expect blamed(source, 6) == ["f<g 1"]
 }
 
 type Case { program: Image, shape: Shape, critical: Size, workload: Workload }
@@ -105,6 +130,43 @@ test "the fetches, the misses and the runs are exactly the emulator's" (seed: u6
   }
 
   expect replay.was_run == was_run
+}
+
+// Works each conflict out from the path alone, by looking back from every miss in a run.
+fn Case.conflicts(self, path: [Int]) -> List<Conflict> {
+  (in_run, lines) = (@during_runs(path), path.map(address => address / @shape.line_words))
+  var blames = List<(Size, Size)>()  // An evictor and its victim.
+  for step, line in lines {
+    loaded = lines[..step].find_last_where(each => each == line) else continue
+    later = lines[loaded + 1..step].find_where(each => each % @shape.slots == line % @shape.slots)
+    evicted = loaded + 1 + (later else continue)
+    if in_run[step] and in_run[..evicted + 1].has(true) {
+      blames.push((@program.routine_at(path[evicted]), @program.routine_at(path[step])))
+    }
+  }
+
+  var found = List<Conflict>()
+  for first in 0..@program.routines.size {
+    for second in first..@program.routines.size {
+      found.push(Conflict {
+        first,
+        second,
+        first_evicts_second: blames.has((first, second)),
+        second_evicts_first: blames.has((second, first)),
+        weight: blames.count(pair => pair == (first, second) or pair == (second, first)),
+      })
+    }
+  }
+
+  found.filter(each => each.weight > 0).sorted_by(each => -each.weight)
+}
+
+test "the conflicts are exactly those of a plain model" (seed: u64) {
+  set_time_limit(120s)
+  var rng = random.new(seed)
+  case = Case.random(edit rng)
+  path = case.emulate().fetched.map(each => Int(each.0))
+  expect case.replay().tally.ranked() == case.conflicts(path)
 }
 
 test "no replay contradicts a verdict" (seed: u64) {
