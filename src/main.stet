@@ -119,7 +119,7 @@ fn analyze(program: Image, geometry: Cache, focus: Focus, options: Analyze) -> T
 
   [
     fetches,
-    report.critical_path(program, question.critical, found.path.runs, found.misses.total),
+    report.critical_path(program, question.critical, found),
     report.conflict_table(program, found.conflicts(), focus.top),
   ].join("\n")
 }

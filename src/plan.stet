@@ -19,7 +19,7 @@ pub type Plan {
   claim @image.padding() <= @allowance
   claim @image.code.size - @image.padding() == @original.code.size - @original.padding()
   claim is_same_program(@original, @image)
-  claim @survey.misses.total == weighted_misses(@image, @question)
+  claim @survey.total() == weighted_misses(@image, @question)
 
   // The user never gets a layout that's changed, and no better than the one they had.
   claim if @moves.is_empty() {
@@ -29,7 +29,7 @@ pub type Plan {
   }
 
 pub fn weighted_misses(program: Image, question: Question) -> Int {
-  Survey.new(program, question).misses.total
+  Survey.new(program, question).total()
 }
 
 // The image's own gaps are already more than the allowance.
@@ -83,9 +83,9 @@ pub fn Plan.try_move(edit self, routine: Size, words: Size) -> Bool {
   if words > @room() { return false }
   padded = @image.with_gap(routine, words)
   found = Survey.new(padded, @question)
-  if found.misses.total >= @survey.misses.total { return false }
+  if found.total() >= @survey.total() { return false }
 
-  @moves.push(Move { routine, words, misses: found.misses.total })
+  @moves.push(Move { routine, words, misses: found.total() })
   @image = padded
   @survey = found
   true

@@ -14,7 +14,7 @@ const question = Question { shape: Shape { slots: 4, line_words: 2 }, critical: 
 
 test "a move that lowers the count is kept" {
   var plan = Plan.new(rivals(), question, 2)
-  expect plan.survey.misses.total == 22
+  expect plan.survey.total() == 22
   expect plan.try_move(3, 2)
   expect plan.moves == [Move { routine: 3, words: 2, misses: 4 }]
   expect plan.image.routines[3].start == 14 and plan.room() == 0

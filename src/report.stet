@@ -7,6 +7,7 @@ import ./image { Image }
 import ./isa { Address, address_text, word_bytes }
 import ./plan { Plan }
 import ./search { Ending }
+import ./survey { Survey }
 
 // Names an address by its routine, as in `crc+12`.
 fn place_text(program: Image, address: Address) -> Text {
@@ -90,10 +91,14 @@ pub fn state(program: Image, shape: Shape, address: Address, residents: List<Res
   "Before the fetch of {subject}:\n" + unicode.format_table(rows, [:right])
 }
 
-pub fn critical_path(program: Image, critical: Size, runs: Int, misses: Int) -> Text {
-  repeats = if runs > 1 { " ({runs} runs)" } else { "" }
-  "Critical path: {program.routines[critical].name}{repeats}\n"
-    + "Weighted possible misses: {misses.with_commas()}\n"
+pub fn critical_path(program: Image, critical: Size, found: Survey) -> Text {
+  runs = match found {
+    :estimated(estimate) => if estimate.path.runs > 1 { " ({estimate.path.runs} runs)" } else { "" }
+    :replayed(replay) => " ({replay.by_run.size.with_noun("run")} replayed)"
+  }
+
+  "Critical path: {program.routines[critical].name}{runs}\n"
+    + "Weighted possible misses: {found.total().with_commas()}\n"
 }
 
 // Names the `top` heaviest conflicts.
@@ -152,7 +157,7 @@ pub data Totals { padding: Size, misses: Int, conflicts: List<Conflict> }
 pub fn Totals.of(layout: Plan) -> Totals {
   Totals {
     padding: layout.image.padding(),
-    misses: layout.survey.misses.total,
+    misses: layout.survey.total(),
     conflicts: layout.survey.conflicts(),
   }
 }

@@ -4,10 +4,11 @@
 // whole cache lines. That leaves the flow and the critical path as they are and only renumbers the
 // later lines, so a gap can be weighed without building its image.
 import parallel
-import ./batch { Access }
+import ./batch { Access, Shape }
 import ./conflicts { Conflict }
 import ./misses
-import ./plan { Plan }
+import ./plan { Plan, weighted_misses }
+import ./survey { Estimate }
 
 // How many evenly spaced sizes of gap stand for all of them, in a round that isn't thorough.
 const grid = 16
@@ -70,7 +71,7 @@ fn run_round(edit plan: Plan, edit tries: Int, round: Round) -> Ending? {
 
     // At this price for a line, a gap that takes all the room has to remove an eighth of the
     // misses.
-    price = if round is :thrifty { plan.survey.misses.total / (8 * room) } else { 0 }
+    price = if round is :thrifty { plan.survey.total() / (8 * room) } else { 0 }
     lines = best_gap(plan, routine, round, price) else continue
     if plan.try_move(routine, lines * line_words) { found = plan.survey.conflicts() }
   }
@@ -124,18 +125,28 @@ fn best_gap(plan: Plan, routine: Size, round: Round, price: Int) -> Size? {
 }
 
 fn trial(plan: Plan, routine: Size, lines: Size, price: Int) -> Trial {
-  gain = plan.survey.misses.total - misses_with_gap(plan, routine, lines)
+  gain = plan.survey.total() - misses_with_gap(plan, routine, lines)
   Trial { lines, profit: gain - price * lines }
 }
 
 fn misses_with_gap(plan: Plan, routine: Size, lines: Size) -> Int {
-  flow = plan.survey.flow
-  var accesses = plan.survey.accesses.map(access => {
+  shape = plan.question.shape
+  match plan.survey {
+    :estimated(estimate) => estimate_with_gap(estimate, shape, routine, lines)
+    :replayed(_) => {
+      weighted_misses(plan.image.with_gap(routine, lines * shape.line_words), plan.question)
+    }
+  }
+}
+
+fn estimate_with_gap(estimate: Estimate, shape: Shape, routine: Size, lines: Size) -> Int {
+  flow = estimate.flow
+  var accesses = estimate.accesses.map(access => {
     if flow.nodes[access.node].procedure < routine { return access }
     line = access.line + lines
-    Access { node: access.node, line, slot: plan.question.shape.slot_of(line) }
+    Access { node: access.node, line, slot: shape.slot_of(line) }
   })
 
   batch.sort(edit accesses)
-  misses.count(flow, plan.survey.path, accesses).total
+  misses.count(flow, estimate.path, accesses).total
 }

@@ -1,12 +1,12 @@
 import random { Rng }
-import ./batch { Shape }
 import ./count_model
 import ./emulator
 import ./helpers {
   assembled, counted_program, random_critical, random_input, random_program, random_shape,
-  steady_program,
+  random_traffic, replayable_program, steady_program,
 }
 import ./image { Image }
+import ./replay { Workload }
 import ./survey { Question, Survey }
 import ./assembler
 
@@ -32,7 +32,7 @@ test "routines that share their slots are all moved apart" {
   expect plan.survey.conflicts().is_empty() and plan.image.padding() == 6
 
   // Each of the path's words misses once.
-  expect plan.survey.misses.total == 6 + 4 * 2
+  expect plan.survey.total() == 6 + 4 * 2
 }
 
 test "the smallest gap that works is found between the sizes that are weighed first" {
@@ -101,7 +101,7 @@ test "a gap is weighed as its image would be" (seed: u64, is_recursive: Bool) {
   question = Question { shape, critical: random_critical(edit rng, program) }
   plan = Plan.new(program, question, program.padding())
   padded = program.with_gap(routine, lines * shape.line_words)
-  expect misses_with_gap(plan, routine, lines) == Survey.new(padded, plan.question).misses.total
+  expect misses_with_gap(plan, routine, lines) == Survey.new(padded, plan.question).total()
 }
 
 test "each move lowers the count, and the result does what the original did" (seed: u64) {
@@ -109,7 +109,7 @@ test "each move lowers the count, and the result does what the original did" (se
   var rng = random.new(seed)
   (program, shape, spare) = (counted_program(edit rng), random_shape(edit rng), rng.below(24))
   var plan = plan_for(program, shape, program.padding() + spare)
-  var count = plan.survey.misses.total
+  var count = plan.survey.total()
   _ = improve(edit plan, 20)
 
   for move in plan.moves { expect move.misses < replace(edit count, move.misses) }
@@ -193,6 +193,37 @@ test "with one word in a line, each move really saves a steady program some miss
   for padded in layouts(plan) {
     after = emulator.run(padded, shape.slots, 1).missed.size
     expect after < replace(edit before, after)
+  }
+}
+
+test "with traffic, each move really saves misses during runs, and changes no output" (seed: u64) {
+  set_time_limit(120s)
+  var rng = random.new(seed)
+  (program, shape) = (replayable_program(edit rng), random_shape(edit rng))
+  (critical, spare) = (random_critical(edit rng, program), rng.below(60))
+  (traffic, steps) = (random_traffic(edit rng), rng.between(1, 600))
+  question = Question { shape, critical, workload: Workload { traffic, steps } }
+  var plan = Plan.new(program, question, program.padding() + spare)
+  _ = improve(edit plan, 20)
+  expect plan.image.code.size - program.code.size <= spare
+
+  real = ([program] + layouts(plan)).map(layout => {
+    emulator.run(
+      layout,
+      shape.slots,
+      shape.line_words,
+      [],
+      critical,
+      ports: traffic.by_port,
+      steps: steps,
+    )
+  })
+
+  counts = real.map(outcome => outcome.by_run.sum(missed => missed.size))
+  expect counts.last() == plan.survey.total()
+  for index, move in plan.moves {
+    expect move.misses == counts[index + 1] and move.misses < counts[index]
+    expect real[index + 1].output == real[0].output
   }
 }
 

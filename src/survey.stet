@@ -5,19 +5,41 @@ import ./critical { CriticalPath }
 import ./flow { Flow }
 import ./image { Image }
 import ./misses { Misses }
+import ./replay { Replay, Workload }
 
 // What's asked about an image. `critical` is the index of the critical path's routine.
-pub data Question { shape: Shape, critical: Size }
+pub data Question { shape: Shape, critical: Size, workload: Workload? = none }
 
-pub data Survey { flow: Flow, path: CriticalPath, accesses: List<Access>, misses: Misses }
+// The path is weighed by a replay if the question has a workload, and otherwise by its loops.
+pub type Survey = estimated(Estimate) | replayed(Replay)
+
+pub data Estimate { flow: Flow, path: CriticalPath, accesses: List<Access>, misses: Misses }
 
 // The critical routine has to be one that can be reached from the entry point.
 pub fn Survey.new(program: Image, question: Question) -> Survey {
+  if question.workload is some(workload) {
+    return :replayed(Replay.new(program, question.shape, question.critical, workload))
+  }
+
   flow = Flow.new(program, question.shape.line_words)
   path = CriticalPath.new(flow, question.critical)
   accesses = batch.accesses_of(flow, question.shape)
   counted = misses.count(flow, path, accesses)
-  Survey { flow, path, accesses, misses: counted }
+  :estimated(Estimate { flow, path, accesses, misses: counted })
 }
 
-pub fn Survey.conflicts(self) -> List<Conflict> { conflicts.find(@flow, @path, @misses, @accesses) }
+// The weighted count of possible misses.
+pub fn Survey.total(self) -> Int {
+  match self {
+    :estimated(estimate) => estimate.misses.total
+    :replayed(replay) => replay.total
+  }
+}
+
+// Heaviest first.
+pub fn Survey.conflicts(self) -> List<Conflict> {
+  match self {
+    :estimated(found) => conflicts.find(found.flow, found.path, found.misses, found.accesses)
+    :replayed(replay) => replay.tally.ranked()
+  }
+}
