@@ -65,6 +65,11 @@ pub fn CriticalPath.new(flow: Flow, root: Size) -> CriticalPath {
   path
 }
 
+// By procedure: whether it's on the critical path of `root`.
+pub fn procedures_on_path(flow: Flow, root: Size) -> List<Bool> {
+  reached_calls(flow).descendants(List.filled_by(flow.procedures.size, index => index == root))
+}
+
 fn reached_calls(flow: Flow) -> Graph {
   Graph.of(flow.procedures, (edges, procedure) => {
     for node in procedure.entry..procedure.exit {

@@ -11,9 +11,11 @@ import ./image_file
 import ./isa { Address, memory_words, word_bytes }
 import ./plan { OverAllowance, Plan, weighted_misses }
 import ./relocation { is_same_program }
+import ./replay { Steps, Workload }
 import ./report { Totals }
 import ./search
 import ./survey { Question, Survey }
+import ./traffic { Traffic }
 
 // Predicts instruction cache misses in a Lark image, and pads it to have fewer.
 data Options { command: Command }
@@ -34,9 +36,13 @@ data Cache {
 }
 
 data Focus {
-  critical: Text?,  // the routine whose run is the critical path, if it isn't the entry point
-  top: Count = 10,  // how many conflicts to name
-}
+  critical: Text?,     // the routine whose run is the critical path, if it isn't the entry point
+  top: Count = 10,     // how many conflicts to name
+  traffic: cli.File?,  // captured input to replay, which then weighs the critical path
+  steps: Steps?,       // the most fetches to replay (default: 10000000)
+} where steps is none or traffic is not none, "--steps needs --traffic"
+
+const default_steps = 10_000_000
 
 data Analyze {
   listing: Bool,  // show every instruction, and not just each routine's totals
@@ -57,7 +63,14 @@ type LineSize = Int
 Options is cli.Cli { command as "COMMAND" }
 Output is cli.Cli { out as "-o --out FILE" }
 Cache is cli.Cli { slots as "--slots N", line_size as "--line-size BYTES" }
-Focus is cli.Cli { critical as "--critical ROUTINE", top as "--top N" }
+
+Focus is cli.Cli {
+  critical as "--critical ROUTINE",
+  top as "--top N",
+  traffic as "--traffic FILE",
+  steps as "--steps N"
+}
+
 Analyze is cli.Cli
 Pad is cli.Cli { allowance as "--allowance BYTES", tries as "--tries N" }
 
@@ -66,13 +79,20 @@ fn Cache.shape(self) -> Shape { Shape { slots: @slots, line_words: @line_size / 
 // The input, or what was asked about it, makes no sense. The exit code is 1.
 data Refusal { message: Text }
 
-fn check_distinct(input: Path, output: Path) {
-  if io.is_same_file(input, output) { fail Refusal { message: "--out is the input file" } }
+fn check_distinct(input: Path, output: Path, kind: Str = "input") {
+  if io.is_same_file(input, output) { fail Refusal { message: "--out is the {kind} file" } }
 }
 
 fn load_image(file: cli.File) -> Image {
   image_file.decode(io.read(file.path())) catch image_file.Damage(damage) {
     fail Refusal { message: "{file.text()}: {damage}" }
+  }
+}
+
+// Bytes that aren't UTF-8 make a bad line, unless they're in a comment.
+fn load_traffic(file: cli.File) -> Traffic {
+  Traffic.parse(io.read(file.path()).utf8_lossy()) catch assembler.Mistake(mistake) {
+    fail Refusal { message: "{file.text()}: {mistake}" }
   }
 }
 
@@ -104,24 +124,36 @@ fn question_for(program: Image, geometry: Cache, focus: Focus) -> Question {
     fail Refusal { message: "the critical routine is never called" }
   }
 
-  Question { shape, critical }
+  file = focus.traffic else return Question { shape, critical }
+  workload = Workload { traffic: load_traffic(file), steps: focus.steps else default_steps }
+  Question { shape, critical, workload }
+}
+
+// With no run to weigh, the count would be 0 however bad the layout was.
+fn check_has_run(found: Survey) {
+  if found.replay() is some(replay) and replay.by_run.is_empty() {
+    reason = report.stop_text(replay.stop)
+    fail Refusal { message: "the traffic began no run of the critical routine before {reason}" }
+  }
 }
 
 fn analyze(program: Image, geometry: Cache, focus: Focus, options: Analyze) -> Text {
   question = question_for(program, geometry, focus)
   found = Survey.new(program, question)
+  check_has_run(found)
   verdicts = cache.classify(program, question.shape)
   fetches = if options.listing {
-    report.listing(program, question.shape, verdicts)
+    report.listing(program, question.shape, verdicts, found.replay())
   } else {
-    report.verdict_table(program, verdicts)
+    report.verdict_table(program, verdicts, found.replay())
   }
 
-  [
+  report.paragraphs([
     fetches,
-    report.critical_path(program, question.critical, found),
+    report.coverage(program, question, found.replay()),
+    report.critical_path(program, question.critical, found) + report.spread(found.replay()),
     report.conflict_table(program, found.conflicts(), focus.top),
-  ].join("\n")
+  ])
 }
 
 fn pad(file: cli.File, geometry: Cache, focus: Focus, options: Pad, out: Path) -> Text {
@@ -140,6 +172,7 @@ fn pad(file: cli.File, geometry: Cache, focus: Focus, options: Pad, out: Path) -
   claim never uses files except [files.read, save_image]
 
   check_distinct(file.path(), out)
+  if focus.traffic is some(capture) { check_distinct(capture.path(), out, "traffic") }
   program = load_image(file)
   question = question_for(program, geometry, focus)
   var layout = Plan.new(program, question, options.allowance / word_bytes) catch OverAllowance(_) {
@@ -147,16 +180,18 @@ fn pad(file: cli.File, geometry: Cache, focus: Focus, options: Pad, out: Path) -
     fail Refusal { message: "the image's {bytes} bytes of padding are already over the allowance" }
   }
 
+  check_has_run(layout.survey)
   before = Totals.of(layout)
   ending = search.improve(edit layout, options.tries)
   save_image(out, layout.image)
 
   after = Totals.of(layout)
-  [
+  report.paragraphs([
+    report.coverage(layout.image, question, layout.survey.replay()),
     report.moves(layout, ending),
     report.comparison(before, after),
     report.conflict_table(layout.image, after.conflicts, focus.top),
-  ].join("\n")
+  ])
 }
 
 // A place is an address or a routine's name, with an optional offset, as in 0x40 or crc+12.

@@ -3,11 +3,18 @@ import unicode
 import ./batch { Shape }
 import ./cache { Resident, Verdict }
 import ./conflicts { Conflict }
+import ./critical { procedures_on_path }
+import ./flow { Flow }
 import ./image { Image }
 import ./isa { Address, address_text, word_bytes }
+import ./machine { Stop }
 import ./plan { Plan }
+import ./replay { Replay }
 import ./search { Ending }
-import ./survey { Survey }
+import ./survey { Question, Survey }
+
+// Puts a blank line between the parts of a report. Those about a replay are empty if there's none.
+pub fn paragraphs(parts: [Text]) -> Text { parts.filter(part => not part.is_empty()).join("\n") }
 
 // Names an address by its routine, as in `crc+12`.
 fn place_text(program: Image, address: Address) -> Text {
@@ -31,17 +38,30 @@ fn instruction_text(program: Image, address: Address) -> Text {
 }
 
 // How many of each routine's instructions got each verdict.
-pub fn verdict_table(program: Image, verdicts: [Verdict]) -> Text {
+pub fn verdict_table(program: Image, verdicts: [Verdict], replay: read Replay?) -> Text {
   var rows: List<List<Text>> = [["routine", "address"]]
-  rows[0].append(Verdict.all.map(verdict => copy verdict.label))
+  rows[0].append(Verdict.all.map(verdict => copy verdict.label) + replay_headings(replay))
   for routine in program.routines {
     row: List<Text> = [routine.name, address_text(routine.start)]
-    rows.push(row + verdict_counts(verdicts[routine.start..routine.end()], 0))
+    (start, end) = (routine.start, routine.end())
+    rows.push(row + verdict_counts(verdicts[start..end], 0) + replay_counts(replay, start, end))
   }
 
   totals: List<Text> = ["total", ""]
-  rows.push(totals + verdict_counts(verdicts, program.padding()))
-  unicode.format_table(rows, [:left, :left, :right, :right, :right, :right])
+  rows.push(
+    totals + verdict_counts(verdicts, program.padding()) + replay_counts(replay, 0, verdicts.size)
+  )
+  unicode.format_table(rows, [:left, :left, :right, :right, :right, :right, :right, :right])
+}
+
+fn replay_headings(replay: read Replay?) -> List<Text> {
+  if replay is none { [] } else { ["fetches", "misses"] }
+}
+
+// The cells under those headings, for the addresses `start..end`.
+fn replay_counts(replay: read Replay?, start: Size, end: Size) -> List<Text> {
+  found = replay else return []
+  [found.fetches[start..end].sum().with_commas(), found.misses[start..end].sum().with_commas()]
 }
 
 // Padding is never fetched, but isn't counted, since it isn't instructions.
@@ -52,21 +72,24 @@ fn verdict_counts(verdicts: [Verdict], padding: Size) -> List<Text> {
   })
 }
 
-pub fn listing(program: Image, shape: Shape, verdicts: [Verdict]) -> Text {
+pub fn listing(program: Image, shape: Shape, verdicts: [Verdict], replay: read Replay?) -> Text {
   var rows: List<List<Text>> = [["address", "place", "slot", "instruction", "fetch"]]
+  rows[0].append(replay_headings(replay))
   for routine in program.routines {
     for address in routine.start..routine.end() {
-      rows.push([
+      row: List<Text> = [
         address_text(address),
         place_text(program, address),
         "{shape.slot_of(shape.line_of(address))}",
         instruction_text(program, address),
         verdicts[address].label,
-      ])
+      ]
+
+      rows.push(row + replay_counts(replay, address, address + 1))
     }
   }
 
-  unicode.format_table(rows, [:left, :left, :right])
+  unicode.format_table(rows, [:left, :left, :right, :left, :left, :right, :right])
 }
 
 // What must and may be cached before the fetch of an address, with a row for each line.
@@ -91,6 +114,27 @@ pub fn state(program: Image, shape: Shape, address: Address, residents: List<Res
   "Before the fetch of {subject}:\n" + unicode.format_table(rows, [:right])
 }
 
+pub fn stop_text(stop: Stop?) -> Text {
+  match stop {
+    some(:halted) => "the program halted"
+    some(:starved(port)) => "port {port} ran out"
+    none => "--steps ran out"
+  }
+}
+
+// How far a replay went, and which of the critical path's routines it leaves with no weight.
+pub fn coverage(program: Image, question: Question, replay: read Replay?) -> Text {
+  found = replay else return ""
+  is_on_path = procedures_on_path(Flow.new(program, question.shape.line_words), question.critical)
+  var names = List<Text>()
+  for index, routine in program.routines {
+    if is_on_path[index] and not found.was_run[index] { names.push(routine.name) }
+  }
+
+  "Replayed {found.fetches.sum().with_noun("fetch", "fetches")}, until {stop_text(found.stop)}.\n"
+    + if names.is_empty() { "" } else { "Not run by this traffic: {names.join(", ")}\n" }
+}
+
 pub fn critical_path(program: Image, critical: Size, found: Survey) -> Text {
   runs = match found {
     :estimated(estimate) => if estimate.path.runs > 1 { " ({estimate.path.runs} runs)" } else { "" }
@@ -99,6 +143,21 @@ pub fn critical_path(program: Image, critical: Size, found: Survey) -> Text {
 
   "Critical path: {program.routines[critical].name}{runs}\n"
     + "Weighted possible misses: {found.total().with_commas()}\n"
+}
+
+// How the misses are spread over a replay's runs. It has to have at least one.
+pub fn spread(replay: read Replay?) -> Text {
+  found = replay else return ""
+  sorted = found.by_run.sorted()
+  (median, high, worst) = (percentile(sorted, 50), percentile(sorted, 99), percentile(sorted, 100))
+  first_worst = found.by_run.find(worst) else panic("the worst run is one of the runs")
+  "Misses in a run: median {median.with_commas()}, 99th percentile {high.with_commas()}, "
+    + "worst {worst.with_commas()} (run {(first_worst + 1).with_commas()})\n"
+}
+
+// Ranks count from 1, and are rounded up.
+fn percentile(sorted: [Int], percent: Int) -> Int {
+  sorted[(sorted.size * percent).ceil_div(100) - 1]
 }
 
 // Names the `top` heaviest conflicts.
@@ -151,26 +210,30 @@ pub fn moves(layout: Plan, ending: Ending) -> Text {
   unicode.format_table(rows, [:right, :left, :left, :right]) + reason
 }
 
-// `padding` is in words, and `conflicts` is heaviest first.
-pub data Totals { padding: Size, misses: Int, conflicts: List<Conflict> }
+// `padding` is in words, and `conflicts` is heaviest first. Only a replay has a `worst_run`.
+pub data Totals { padding: Size, misses: Int, worst_run: Int?, conflicts: List<Conflict> }
 
 pub fn Totals.of(layout: Plan) -> Totals {
   Totals {
     padding: layout.image.padding(),
     misses: layout.survey.total(),
+    worst_run: layout.survey.replay()?.by_run.max(),
     conflicts: layout.survey.conflicts(),
   }
 }
 
 pub fn comparison(before: Totals, after: Totals) -> Text {
   var rows: List<List<Text>> = [["", "before", "after"]]
-  for (label, was, now) in [
-    ("weighted possible misses", before.misses, after.misses),
-    ("conflicts", Int(before.conflicts.size), Int(after.conflicts.size)),
-    ("bytes of padding", before.padding * word_bytes, after.padding * word_bytes),
-  ] {
-    rows.push([label, was.with_commas(), now.with_commas()])
+  rows.push(compared("weighted possible misses", before.misses, after.misses))
+  if (before.worst_run, after.worst_run) is (some(was), some(now)) {
+    rows.push(compared("misses in the worst run", was, now))
   }
 
+  rows.push(compared("conflicts", before.conflicts.size, after.conflicts.size))
+  rows.push(compared("bytes of padding", before.padding * word_bytes, after.padding * word_bytes))
   unicode.format_table(rows, [:left, :right, :right])
+}
+
+fn compared(label: Str, was: Int, now: Int) -> List<Text> {
+  [label, was.with_commas(), now.with_commas()]
 }

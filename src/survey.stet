@@ -28,6 +28,10 @@ pub fn Survey.new(program: Image, question: Question) -> Survey {
   :estimated(Estimate { flow, path, accesses, misses: counted })
 }
 
+pub fn Survey.replay(self) -> read Replay? {
+  if self is :replayed(replay) { replay } else { none }
+}
+
 // The weighted count of possible misses.
 pub fn Survey.total(self) -> Int {
   match self {
