@@ -39,7 +39,7 @@ data Focus {
   critical: Text?,     // the routine whose run is the critical path, if it isn't the entry point
   top: Count = 10,     // how many conflicts to name
   traffic: cli.File?,  // captured input to replay, which then weighs the critical path
-  steps: Steps?,       // the most fetches to replay (default: 10000000)
+  steps: Steps?,       // the most fetches to replay (10000000 by default)
 } where steps is none or traffic is not none, "--steps needs --traffic"
 
 const default_steps = 10_000_000

@@ -549,3 +549,50 @@ test "--steps has a range, and needs --traffic" with scenarios {
       .contains("Replayed 103 fetches, until port 0 ran out.")
   })
 }
+
+test "bytes that aren't UTF-8 make a bad line, but are harmless in a comment" with scenarios {
+  with_feed(() => {
+    odd: [u8] = [0xff]
+    write_file("odd.txt", concat(["0 0 ; ", odd, "\n"]))
+    expect run_command("analyze {feed} --traffic odd.txt").exit_code == 0
+    write_file("odd.txt", concat(["0 0\n0 ", odd, "\n"]))
+    expect run_command("analyze {feed} --traffic odd.txt")
+      == refused("odd.txt: line 2: \u{fffd} isn't a number from 0 to 65535")
+  })
+}
+
+test "one fetch is a run, and there's no warning if all of the path ran" with scenarios {
+  with_tool(() => {
+    make_image("brief", ["routine main|halt", idle("unused", 1)])
+    write_file("empty.txt", "")
+    expect run_command("analyze brief.img {shape} --traffic empty.txt --steps 1") == printed("""
+      routine  address  certain hit  certain miss  unknown  never fetched  fetches  misses
+      main     0x00000            0             1        0              0        1       1
+      unused   0x00004            0             0        0              1        0       0
+      total                       0             1        0              1        1       1
+
+      Replayed 1 fetch, until the program halted.
+
+      Critical path: main (1 run replayed)
+      Weighted possible misses: 1
+      Misses in a run: median 1, 99th percentile 1, worst 1 (run 1)
+
+      No routines evict each other on the critical path.
+      """)
+  })
+}
+
+test "the warning names a routine that only ran outside the runs" with scenarios {
+  with_tool(() => {
+    make_image("outside", [
+      "routine main|call setup|call shared|call handler|halt",
+      "routine handler|jz r0, out|call shared|out:|ret",
+      idle("shared", 1),
+      idle("setup", 1),
+    ])
+
+    write_file("empty.txt", "")
+    expect run_command("analyze outside.img {shape} --critical handler --traffic empty.txt").stdout
+      .contains("halted.\nNot run by this traffic: shared\n\n")
+  })
+}
