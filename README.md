@@ -53,9 +53,69 @@ leave the option out. If the routine can run again after it has ended, it's weig
 with the code between them. That code is named for what it evicts, but its own misses don't count.
 Code that only runs before the first run or after the last is neither counted nor named.
 
-The count is an estimate, which takes each loop to run ten times. It can be far too low, as for a
+Without traffic, the count is an estimate, which takes each loop to run ten times. It can be far too low, as for a
 routine that calls itself twice (52 for a real 2,047), and a layout with a lower count can still
 miss more in a real run. NOTES.md has the finer rules.
+
+## Weighing by real traffic
+With `--traffic FILE`, `analyze` and `pad` replay captured input through the program. The count is
+then exactly the misses during runs of the critical routine, and nothing is estimated. The verdicts
+don't change, since they're about every path.
+
+Each line of the file is a port and then one or more values, all from 0 to 65535, in decimal or with
+`0x`. `;` starts a comment. Each port delivers its own values, in the file's order. The replay ends
+when the program halts, when a port that it reads has run out, or after `--steps` fetches
+(10,000,000 by default, and at most 100,000,000).
+
+examples/link.traffic is 300 made-up frames for the radio link, of which 90% are quotes.
+
+```sh
+tmp/main analyze tmp/link.img --slots 16 --line-size 16 --critical handle_frame \
+  --traffic examples/link.traffic
+tmp/main pad tmp/link.img --slots 16 --line-size 16 --critical handle_frame \
+  --traffic examples/link.traffic --allowance 128 -o tmp/padded.img
+```
+
+`analyze` adds the whole replay's `fetches` and `misses` to its table or listing, and ends:
+
+```
+Replayed 25,561 fetches, until port 0 ran out.
+
+Critical path: handle_frame (301 runs replayed)
+Weighted possible misses: 4,084
+Misses in a run: median 14, 99th percentile 14, worst 20 (run 1)
+
+weight  conflict
+ 3,488  descramble and checksum evict each other
+   580  handle_frame and checksum evict each other
+```
+
+The last run is the one that finds no frame left to read. `pad` prints:
+
+```
+Replayed 25,561 fetches, until port 0 ran out.
+
+gap  before    final address  misses left
+ 96  checksum  0x001d8                142
+ 32  tune      0x000fc                 64
+There's no room for another line of padding.
+
+                          before  after
+weighted possible misses   4,084     64
+misses in the worst run       20     12
+conflicts                      2      3
+bytes of padding               0    128
+
+weight  conflict
+    41  on_trade and checksum evict each other
+     4  handle_frame and tune evict each other
+     2  tune and checksum evict each other
+```
+
+That's 0.2 misses a frame, where the layout from the estimate has 3.7. The same file serves for the
+padded image. Code that the traffic doesn't reach weighs nothing, and padding may make it slower. So
+both commands name the critical path's routines that no run fetched, after `Not run by this
+traffic:`.
 
 ## Lark
 It has 256 KiB of code, 4-byte instructions and sixteen 16-bit registers. Data and return addresses

@@ -44,6 +44,21 @@ END
 expect_exit 0 "$PROGRAM" pad padded.img $cache --allowance 128 -o again.img
 cmp padded.img again.img
 
+# On its traffic, that layout misses 3.7 times a frame. The one that the traffic weighs misses 0.2.
+cp "$(dirname "$0")/../examples/link.traffic" capture
+expect_exit 0 "$PROGRAM" analyze padded.img $cache --traffic capture
+expect_text out "Weighted possible misses: 1,109"
+expect_exit 0 "$PROGRAM" pad link.img $cache --traffic capture --allowance 128 -o busy.img
+expect_text out "weighted possible misses   4,084     64"
+cat capture | expect_exit 0 "$PROGRAM" analyze busy.img $cache --traffic /dev/stdin
+expect_text out "Critical path: handle_frame (301 runs replayed)"
+expect_text out "Weighted possible misses: 64"
+expect_text out "Misses in a run: median 0, 99th percentile 3, worst 12 (run 1)"
+
+ln -s capture alias
+expect_exit 1 "$PROGRAM" pad link.img $cache --traffic capture --allowance 128 -o alias
+cmp capture "$(dirname "$0")/../examples/link.traffic"
+
 expect_exit 0 "$PROGRAM" state link.img checksum --slots 16 --line-size 16
 expect_text out "6  must    0x00060  descramble"
 
