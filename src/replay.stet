@@ -10,6 +10,10 @@ pub type Steps = Int where 1 <= it <= 100_000_000, "must be from 1 to 100000000"
 // What to replay, and for at most how many fetches.
 pub data Workload { traffic: Traffic, steps: Steps }
 
+// A fetch that enters another line or routine. No other fetch can miss, even after a gap of whole
+// lines is put before a routine.
+pub data Crossing { address: u16, is_in_run: Bool }
+
 pub data Replay {
   stop: Stop? = none,          // This is none if the steps ran out.
   fetches: List<Int>,          // By address, over the whole replay.
@@ -18,6 +22,7 @@ pub data Replay {
   by_run: List<Int> = [],      // The same, for each run.
   was_run: List<Bool>,         // By routine: whether any run fetched it.
   tally: Tally = Tally.new(),  // The misses during runs, by who evicted their lines.
+  crossings: List<Crossing> = [],
 }
 
 // `critical` is the index of a routine.
@@ -34,7 +39,8 @@ pub fn Replay.new(program: Image, shape: Shape, critical: Size, workload: Worklo
 
   // By line: the routine that last evicted it, if that was since the first run began.
   var evictors: List<Size?> = List.filled(program.code.size, none)
-  var run_depth: Size? = none  // The depth of calls at which the current run began.
+  var run_depth: Size? = none      // The depth of calls at which the current run began.
+  var place: (Size, Size)? = none  // The routine and line of the last fetch.
   for _ in 0..workload.steps {
     address = machine.address
     routine = routine_of[address]
@@ -49,6 +55,10 @@ pub fn Replay.new(program: Image, shape: Shape, critical: Size, workload: Worklo
     if is_in_run { replay.was_run[routine] = true }
 
     line = shape.line_of(address)
+    if replace(edit place, (routine, line)) != (routine, line) {
+      replay.crossings.push(Crossing { address: u16(address), is_in_run })
+    }
+
     evicted = replace(edit cached[shape.slot_of(line)], line)
     if evicted != line {
       replay.misses[address] += 1

@@ -1,13 +1,15 @@
 // Chooses the moves to offer to a Plan.
 //
 // It takes the conflicts heaviest first, and looks for a gap between the two routines. Gaps are
-// whole cache lines. That leaves the flow and the critical path as they are and only renumbers the
-// later lines, so a gap can be weighed without building its image.
+// whole cache lines. That leaves the flow, the critical path and a replay's fetches as they are
+// and only renumbers the later lines, so a gap can be weighed without building its image.
 import parallel
 import ./batch { Access, Shape }
 import ./conflicts { Conflict }
+import ./isa { Address }
 import ./misses
-import ./plan { Plan, weighted_misses }
+import ./plan { Plan }
+import ./replay { Replay }
 import ./survey { Estimate }
 
 // How many evenly spaced sizes of gap stand for all of them, in a round that isn't thorough.
@@ -133,9 +135,7 @@ fn misses_with_gap(plan: Plan, routine: Size, lines: Size) -> Int {
   shape = plan.question.shape
   match plan.survey {
     :estimated(estimate) => estimate_with_gap(estimate, shape, routine, lines)
-    :replayed(_) => {
-      weighted_misses(plan.image.with_gap(routine, lines * shape.line_words), plan.question)
-    }
+    :replayed(replay) => replay_with_gap(replay, shape, plan.image.routines[routine].start, lines)
   }
 }
 
@@ -149,4 +149,18 @@ fn estimate_with_gap(estimate: Estimate, shape: Shape, routine: Size, lines: Siz
 
   batch.sort(edit accesses)
   misses.count(flow, estimate.path, accesses).total
+}
+
+// The gap goes before the address `cut`. This is where a search on traffic spends its time, so it
+// divides in 32 bits.
+fn replay_with_gap(replay: Replay, shape: Shape, cut: Address, lines: Size) -> Int {
+  (line_words, slots, shift) = (u32(shape.line_words), u32(shape.slots), u32(lines))
+  var cached = List.filled(shape.slots, u32.max_value()), total = 0
+  for crossing in replay.crossings {
+    line = crossing.address / line_words + if crossing.address >= cut { shift } else { 0 }
+    is_miss = replace(edit cached[line % slots], line) != line
+    total += Int(is_miss & crossing.is_in_run)
+  }
+
+  total
 }

@@ -104,6 +104,20 @@ test "a gap is weighed as its image would be" (seed: u64, is_recursive: Bool) {
   expect misses_with_gap(plan, routine, lines) == Survey.new(padded, plan.question).total()
 }
 
+test "a gap is weighed as its image would be replayed" (seed: u64) {
+  set_time_limit(120s)
+  var rng = random.new(seed)
+  (program, shape) = (replayable_program(edit rng), random_shape(edit rng))
+  workload = Workload { traffic: random_traffic(edit rng), steps: rng.between(1, 600) }
+  question = Question { shape, critical: random_critical(edit rng, program), workload }
+  plan = Plan.new(program, question, program.padding())
+  for routine in 0..program.routines.size {
+    lines = rng.below(10)
+    padded = program.with_gap(routine, lines * shape.line_words)
+    expect misses_with_gap(plan, routine, lines) == Survey.new(padded, question).total()
+  }
+}
+
 test "each move lowers the count, and the result does what the original did" (seed: u64) {
   set_time_limit(120s)
   var rng = random.new(seed)
