@@ -2,6 +2,7 @@
 // cache, and discards its output.
 import ./image { Image }
 import ./isa { Address }
+import ./paths { leads_to, stack_after }
 import ./traffic { Traffic }
 
 const data_words = 1 << 16
@@ -10,16 +11,22 @@ const data_words = 1 << 16
 pub type Stop = halted | starved(u16)
 
 pub type Machine {
-  program: read Image,
+  pub readonly program: read Image,
   traffic: read Traffic,
   pub readonly address: Address,  // Of the instruction that the next step runs.
   registers: [u16; 16],
   memory: List<u16>,
-  stack: List<u16>,   // The return addresses, with the latest last.
-  taken: List<Size>,  // By port: how many values it has delivered.
+  stack: List<u16>,                             // The return addresses, with the latest last.
+  taken: List<Size>,                            // By port: how many values it has delivered.
+  pub readonly path: ProofOnly<List<Address>>,  // What it fetched before `address`.
 }
+  claim leads_to(@program, @path, @address)
+  claim @stack.size == stack_after(@program, @path).size
+    and every index, back in @stack { back == stack_after(@program, @path)[index] }
 
 pub fn Machine.new(program: Image, traffic: Traffic) -> Machine {
+  claim identical(result.program, program) and result.path.is_empty()
+
   Machine {
     program,
     traffic,
@@ -28,14 +35,22 @@ pub fn Machine.new(program: Image, traffic: Traffic) -> Machine {
     memory: List.filled(data_words, 0),
     stack: [],
     taken: List.filled(traffic.by_port.size, 0),
+    path: proof_only([]),
   }
 }
 
 // How many calls haven't returned yet.
-pub fn Machine.depth(self) -> Size { @stack.size }
+pub fn Machine.depth(self) -> Size {
+  claim result == stack_after(@program, @path).size
+
+  @stack.size
+}
 
 // Runs the instruction at `address`. Returns why, if there's none after it.
 pub fn Machine.step(edit self) -> Stop? {
+  claim identical(@program, old @program)
+  claim if result is none { @path == old @path + [old @address] }
+
   instruction = @program.code[@address]
   (operand, b) = (instruction.operand, @registers[instruction.b])
   edit a = @registers[instruction.a]
@@ -73,6 +88,7 @@ pub fn Machine.step(edit self) -> Stop? {
     }
   }
 
+  @path = proof_only(@path + [@address])
   @address = next
   none
 }

@@ -163,6 +163,7 @@ fn pad(file: cli.File, geometry: Cache, focus: Focus, options: Pad, out: Path) -
     last load_image returned loaded
       and last question_for returned question
       and question.shape == geometry.shape()
+      and (question.workload is none) == (focus.traffic is none)
       and is_same_program(loaded, saved)
       and saved.padding() * word_bytes <= options.allowance
       and (saved.code.size - loaded.code.size) * word_bytes <= options.allowance

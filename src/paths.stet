@@ -3,7 +3,7 @@
 //
 // A path is the addresses that have been fetched since reset, in order.
 import ./batch { Shape }
-import ./image { Image }
+import ./image { Image, Routine }
 import ./isa { Address }
 
 // Whether the program can fetch the whole path, and then the address. Any branch may go either way,
@@ -44,4 +44,29 @@ pub spec fn is_cached(shape: Shape, path: [Address], line: Int) -> Bool {
   } else {
     is_cached(shape, path[..path.size - 1], line)
   }
+}
+
+// Whether the fetch after a path is during a run of the routine: either it's in the routine, or a
+// call that the routine made hasn't returned.
+pub spec fn is_during_run(
+  program: Image,
+  routine: Routine,
+  path: [Address],
+  address: Address,
+) -> Bool {
+  routine.contains(address) or any back in stack_after(program, path) { routine.contains(back - 1) }
+}
+
+// How many of a path's fetches miss during runs of the routine.
+pub spec fn misses_during_runs(
+  program: Image,
+  shape: Shape,
+  routine: Routine,
+  path: [Address],
+) -> Int {
+  last = path.last() else return 0
+  earlier = path[..path.size - 1]
+  is_miss = not is_cached(shape, earlier, last / shape.line_words)
+  misses_during_runs(program, shape, routine, earlier)
+    + Int(is_miss and is_during_run(program, routine, earlier, last))
 }

@@ -2,7 +2,9 @@
 // however the moves are chosen.
 import ./image { Image }
 import ./isa { memory_words }
+import ./paths { misses_during_runs }
 import ./relocation { is_same_program }
+import ./replay { Replay }
 import ./survey { Question, Survey }
 
 // A gap of `words` before a routine, and the weighted count of possible misses once it's there.
@@ -29,6 +31,17 @@ pub type Plan {
   }
 
 pub fn weighted_misses(program: Image, question: Question) -> Int {
+  // With traffic, it's just the misses that the replay of this image has during runs.
+  claim if question.workload is some(workload) {
+    replay = Replay.new(program, question.shape, question.critical, workload)
+    result == misses_during_runs(
+      program,
+      question.shape,
+      program.routines[question.critical],
+      replay.path,
+    )
+  }
+
   Survey.new(program, question).total()
 }
 

@@ -1,8 +1,11 @@
 // Replays traffic through a program and a real cache, and counts what misses.
 import ./batch { Shape }
+import ./cache { holds }
 import ./conflicts { Tally }
-import ./image { Image }
+import ./image { Image, Routine }
+import ./isa { Address }
 import ./machine { Machine, Stop }
+import ./paths { is_cached, leads_to, misses_during_runs, stack_after }
 import ./traffic { Traffic }
 
 pub type Steps = Int where 1 <= it <= 100_000_000, "must be from 1 to 100000000"
@@ -23,17 +26,27 @@ pub data Replay {
   was_run: List<Bool>,         // By routine: whether any run fetched it.
   tally: Tally = Tally.new(),  // The misses during runs, by who evicted their lines.
   crossings: List<Crossing> = [],
+  path: ProofOnly<List<Address>> = proof_only([]),  // All that was fetched.
 }
 
 // `critical` is the index of a routine.
 pub fn Replay.new(program: Image, shape: Shape, critical: Size, workload: Workload) -> Replay {
+  // What's replayed is a path of the program, and the total is just its misses during runs.
+  claim result.path.last() is some(last)
+    and leads_to(program, result.path[..result.path.size - 1], last)
+  claim critical < program.routines.size
+    and result.total == misses_during_runs(program, shape, program.routines[critical], result.path)
+
+  // No verdict that `cache.classify` can give is contradicted.
+  claim result.bears_out_verdicts(program, shape)
+
   var replay = Replay {
     fetches: List.filled(program.code.size, 0),
     misses: List.filled(program.code.size, 0),
     was_run: List.filled(program.routines.size, false),
   }
 
-  routine_of = routines_by_address(program)
+  (watched, routine_of) = (program.routines[critical], routines_by_address(program))
   var machine = Machine.new(program, workload.traffic)
   var cached: List<Size?> = List.filled(shape.slots, none)  // By slot.
 
@@ -41,20 +54,31 @@ pub fn Replay.new(program: Image, shape: Shape, critical: Size, workload: Worklo
   var evictors: List<Size?> = List.filled(program.code.size, none)
   var run_depth: Size? = none      // The depth of calls at which the current run began.
   var place: (Size, Size)? = none  // The routine and line of the last fetch.
-  for _ in 0..workload.steps {
+  for done in 0..workload.steps {
+    invariant identical(machine.program, program)
+      and replay.path == machine.path
+      and replay.path.size == done
+    invariant cached.size == shape.slots and every line: Size {
+      is_cached(shape, replay.path, line) == (cached[line % shape.slots] == line)
+    }
+
+    invariant is_outermost_call(watched, stack_after(program, replay.path), run_depth)
+    invariant replay.total == misses_during_runs(program, shape, watched, replay.path)
+    invariant replay.bears_out_verdicts(program, shape)
+
     address = machine.address
-    routine = routine_of[address]
-    if run_depth is some(depth) and machine.depth() < depth { run_depth = none }
-    if run_depth is none and routine == critical {
-      run_depth = machine.depth()
-      replay.by_run.push(0)
+    (routine, line) = (routine_of[address], shape.line_of(address))
+
+    // A run goes on while one of its calls does, and otherwise while it's in its own routine.
+    if run_depth is not some(depth) or machine.depth() <= depth {
+      if run_depth is none and watched.contains(address) { replay.by_run.push(0) }
+      run_depth = if watched.contains(address) { machine.depth() } else { none }
     }
 
     is_in_run = run_depth is not none
     replay.fetches[address] += 1
+    replay.path = proof_only(replay.path + [address])
     if is_in_run { replay.was_run[routine] = true }
-
-    line = shape.line_of(address)
     if replace(edit place, (routine, line)) != (routine, line) {
       replay.crossings.push(Crossing { address: u16(address), is_in_run })
     }
@@ -76,6 +100,25 @@ pub fn Replay.new(program: Image, shape: Shape, critical: Size, workload: Worklo
   }
 
   replay
+}
+
+// Whether `depth` is the index of the first return address that leads back into the routine. If
+// there's no such address, it has to be none or past the end of the stack.
+spec fn is_outermost_call(routine: Routine, stack: [Size], depth: Size?) -> Bool {
+  first = depth else stack.size
+  (first >= stack.size or routine.contains(stack[first] - 1))
+    and every index in 0..min(first, stack.size) { not routine.contains(stack[index] - 1) }
+}
+
+// Whether the counts at each address agree with any verdict that holds there.
+pub spec fn Replay.bears_out_verdicts(self, program: Image, shape: Shape) -> Bool {
+  @fetches.size == program.code.size
+    and @misses.size == program.code.size
+    and every address in 0..program.code.size {
+      (if holds(:hit, program, shape, address) { @misses[address] == 0 })
+        and (if holds(:miss, program, shape, address) { @misses[address] == @fetches[address] })
+        and (if holds(:unreached, program, shape, address) { @fetches[address] == 0 })
+    }
 }
 
 // Padding is never fetched, and is left as 0.
