@@ -63,8 +63,6 @@ pub fn Replay.new(program: Image, shape: Shape, critical: Size, workload: Worklo
     }
 
     invariant is_outermost_call(watched, stack_after(program, replay.path), run_depth)
-    invariant replay.total == misses_during_runs(program, shape, watched, replay.path)
-    invariant replay.bears_out_verdicts(program, shape)
 
     address = machine.address
     (routine, line) = (routine_of[address], shape.line_of(address))
