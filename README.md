@@ -133,6 +133,9 @@ are kept apart from the code, and don't pass through this cache. The program sta
 | `load rA, rB, N`, `store rA, rB, N` | Read or write the data at rB + N |
 | `in rA, N`, `out rA, N` | Read or write port N |
 
+Registers and data start as zero. Arithmetic and data addresses wrap at 16 bits, and a shift of 16
+or more gives 0.
+
 The encodings are described at the top of src/isa.stet and src/image_file.stet.
 
 ## What's proved
@@ -150,7 +153,13 @@ The encodings are described at the top of src/isa.stet and src/image_file.stet.
   the growth of its code.
 - A move that the search offers is kept exactly when it fits and lowers the weighted count, which is
   worked out afresh from the moved image. So `pad` saves either the original image or one with a
-  lower count. That it's the right count, and that the search finds any move, are only tested.
+  lower count. That an estimate is the right count, and that the search finds any move, are only
+  tested.
+- **With traffic, the count is exactly the misses that the image's replay has during runs.** So
+  `pad` saves either the original or an image whose replay misses less. A replay is a path of the
+  program, and its fetches and misses at each address never contradict a verdict.
+  - That it's the path which this traffic makes the program take, and that it ends where it should,
+    are only tested. So is reading the traffic file.
 - No file, however damaged, makes the image reader panic.
 
 Apart from the last, these are about runs that finish. That the analysis ends, and never panics, is
@@ -165,6 +174,7 @@ only tested.
 
 ## What's only tested
 The random programs have gaps, dispatch tables and recursion, and their lines are 1 to 24 words.
+Counts and conflicts are the estimate's, unless a replay is named.
 - The verdicts and the cache's contents are exactly those of a model that tries every path, to any
   depth of recursion. So are the code between runs, the conflicts and their weights, for any
   critical routine.
@@ -186,6 +196,9 @@ The random programs have gaps, dispatch tables and recursion, and their lines ar
   of two rivals or just before the second. The search is greedy, and may still miss the best layout.
 - An emulator's run is a path in the proofs' sense, with the same hits, and a padded program gives
   the same output as the original.
+- A replay's fetches, its misses at each address and in each run, and its ending are exactly an
+  emulator's on the same traffic, and each move that's kept saves misses there. Its conflicts and
+  the routines that no run fetched are exactly a plain model's.
 - That a damaged image is refused; the assembler; the options and reports; and that a crash never
   leaves half an image.
 
@@ -201,3 +214,16 @@ Both take under 50 MB. `pad` is faster with a shorter critical path or fewer `--
 with the number of conflicts: 64,000 one-word routines in one dispatch table take 3 GB with the
 smaller cache, and would take more with fewer slots. Where thousands of routines all call each other,
 both commands can take ten or twenty times as long as they would without the recursion.
+
+With traffic, the time goes by the number of fetches. For a million of them, through code that
+nearly fills memory:
+
+| Cache | `analyze` | `pad` |
+|-|-|-|
+| 512 slots of 64 bytes | 0.1 s | 0.3 to 0.8 s |
+| 64 slots of 16 bytes | 0.1 s | 0.5 to 1.4 s |
+| 1,024 slots of 4 bytes | 0.3 s | 2.3 s |
+
+That takes 20 to 100 MB. With 100,000,000 fetches, `analyze` took up to 2 s, and `pad` took 20 s,
+45 s and 155 s with those caches. Memory then reaches about 800 MB, if the lines are one word and
+the runs are very short.
