@@ -49,11 +49,12 @@ Addresses and sizes are in bytes. The exit code is 1 if the input is refused, an
 or a file that can't be read or written. Each command has `--help`.
 
 The critical path is the `--critical` routine with all that it calls, or the whole program if you
-leave the option out. If the routine can run again after it has ended, it's weighed as **ten runs**,
-with the code between them. That code is named for what it evicts, but its own misses don't count.
-Code that only runs before the first run or after the last is neither counted nor named.
+leave the option out. Without traffic, a routine that can run again after it has ended is weighed as
+**ten runs**, with the code between them. That code is named for what it evicts, but its own misses
+don't count. Code that only runs before the first run or after the last is neither counted nor
+named.
 
-Without traffic, the count is an estimate, which takes each loop to run ten times. It can be far too low, as for a
+That count is an estimate, which takes each loop to run ten times. It can be far too low, as for a
 routine that calls itself twice (52 for a real 2,047), and a layout with a lower count can still
 miss more in a real run. NOTES.md has the finer rules.
 
