@@ -1,18 +1,20 @@
 # Notes
 
 ## Open questions
-- Should commas separate a traffic file's numbers, as they do an instruction's operands? "Written as in assembly" is taken to be about each number, so a comma makes a bad line. Otherwise `1,000` would quietly be two values.
+- What should `pad` do when the fill for `--page` would take the padding over the allowance? The fill is padding, so rule 4 covers it, and `pad` refuses and saves nothing. It could instead give up moves until the fill fits, but then `--page` would change the layout and its misses. Or the allowance could leave the fill out.
 
 ## Rules that must always hold
 1. A fetch is called a certain hit only if its line is present on every path.
 2. A fetch is called a certain miss only if its line is absent on every path, and "never fetched" only if no path reaches it.
 3. A move is kept only when it lowers the weighted count of possible misses that `analyze` prints.
-4. Total padding stays within the allowance.
+4. Total padding, with any fill, stays within the allowance.
 5. All references follow their targets, so the padded program does what the original did.
 6. A damaged image is refused, and is never analyzed or rewritten.
 7. Without traffic: in up to ten runs in a row of a critical routine that repeats, no line really misses more often during those runs than its count, whatever runs between them, while each run keeps to README.md's bounds on loops and recursion.
-8. With traffic, the count is exactly the misses that the image really has during runs. So `pad` saves either the original or an image that really misses less on that traffic.
+8. With traffic, the count is exactly the misses that the image really has during runs. So `pad` saves either the original, with any fill, or an image that really misses less on that traffic.
 9. Traffic changes no verdict, and no replay contradicts one.
+10. With `--page`, the code of any image that `pad` saves is a whole number of pages.
+11. The fill moves no routine, and changes no verdict and no count of misses.
 
 ## Other rules
 - Any branch may go either way, and a dispatch may call any entry of its table. Only a replay has register values.
@@ -27,9 +29,15 @@
 - The padded image has to fit in memory, whatever the allowance.
 - The search tries a gap at up to `--tries` places, and says if that's why it stopped. The places are just after the first of two rivals, and just before the second. The same input always gives the same layout.
 - It starts with a sample of sizes, but weighs every size that fits before it says that no gap helps. That takes a try for each 64 sizes at each place.
-- If no move helps, `pad` still succeeds, and writes the image unchanged.
+- If no move helps, `pad` still succeeds, and writes the image unchanged but for any fill.
 - `--out` can't be the input file or the traffic file. If it's standard output, `pad` prints its report on standard error.
 - An image has no checksum, so damage that leaves a valid program isn't noticed.
+
+### With `--page`
+- A page is a power of two from 4 to 262144 bytes. The fill is the fewest padding words at the end that make the code whole pages, counting from address 0, with any padding that it already ends in.
+- The fill isn't a move. It's added after the search, which keeps the same moves as it would without `--page`, even if that's none.
+- If the fill would go over the allowance, the exit code is 1, and the message gives the total padding that it would make. That much allowance is always enough for the fill, whatever moves the search then keeps.
+- When a filled image is read, its fill is a gap like any other. It counts against the allowance, and a later move shifts it and doesn't use it up.
 
 ### Without traffic
 - A possible miss is a fetch on the critical path that isn't a certain hit. It counts as often as it's expected to run, but a line that nothing in a loop or routine can evict counts once each time that's entered. Any other line of its slot that may miss there is taken to be able to evict it.
@@ -42,7 +50,7 @@
 - A lower count is enough to keep a move, even if a real run then misses more. A fetch that only misses on a loop's first pass can count for every pass.
 
 ### With traffic
-- A line of the file that has a port and no value is bad. A comment may hold any bytes. A port that the file doesn't name has nothing to deliver.
+- A line of the file that has a port and no value is bad, and so is one with a comma among its numbers. A comment may hold any bytes. A port that the file doesn't name has nothing to deliver.
 - A replay starts at the entry point, with registers and data zero and the cache empty. Arithmetic and data addresses wrap at 16 bits, a shift of 16 or more gives 0, and output is discarded.
 - It ends at any kind of halt, or at an `in` whose port has nothing left, and that instruction is fetched. That's the reason given even if it's also the last fetch that `--steps` allows. `--steps` without `--traffic` is a bad option.
 - A run is from the critical routine's first fetch to the fetch of its `ret`, and an unfinished one counts. A jump back to its first instruction begins no run. Traffic that begins no run is refused.
