@@ -205,3 +205,15 @@ pub fn Image.with_gap(self, before: Size, words: Size) -> Image {
     entry: moved(@entry, cut, words),
   }
 }
+
+// The fewest words that would make the code a whole number of pages.
+pub fn Image.fill_needed(self, page_words: Length) -> Size {
+  @code.size.round_up(page_words) - @code.size
+}
+
+// Adds padding at the end of the code, which moves nothing.
+pub fn Image.with_fill(self, words: Size) -> Image {
+  require words <= @spare_words()
+
+  Image { ..self, code: @code + List.filled(words, isa.pad) }
+}

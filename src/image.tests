@@ -1,7 +1,13 @@
 import random
+import ./cache
 import ./emulator
-import ./helpers { assembled, counted_program, random_input }
+import ./helpers {
+  assembled, counted_program, random_critical, random_input, random_shape, random_traffic,
+  replayable_program,
+}
 import ./image_file
+import ./replay { Workload }
+import ./survey { Question, Survey }
 
 const ret = Instruction { opcode: :ret }
 
@@ -105,4 +111,44 @@ test "a padded program is valid, and does what the original did" (seed: u64, gap
   expect image_file.decode(image_file.encode(padded)) == padded
   input = random_input(edit rng)
   expect emulator.run(padded, 4, 4, input).output == emulator.run(original, 4, 4, input).output
+}
+
+test "a fill is padding after the last routine, and counts toward the next fill" {
+  original = sample(with_operand(:call, 3), [[0, 3]], 3)
+  expect [1, 2, 4, 8, 16].map(page_words => original.fill_needed(page_words)) == [0, 1, 3, 3, 11]
+
+  filled = original.with_fill(3)
+  expect filled
+    == Image.new(original.code + [isa.pad, isa.pad, isa.pad], original.routines, [[0, 3]], 3)
+  expect [4, 8, 16].map(page_words => filled.fill_needed(page_words)) == [0, 0, 8]
+}
+
+test "a fill can reach the end of memory" {
+  filled = sample(ret).with_fill(sample(ret).fill_needed(memory_words))
+  expect filled.code.size == memory_words
+  expect image_file.decode(image_file.encode(filled)) == filled
+}
+
+test "a fill changes no verdict, cached line, count or conflict" (seed: u64, has_traffic: Bool) {
+  set_time_limit(120s)
+  var rng = random.new(seed)
+  (original, shape) = (replayable_program(edit rng), random_shape(edit rng))
+  words = rng.below(100)
+  filled = original.with_fill(words)
+  expect cache.classify(filled, shape)
+    == cache.classify(original, shape) + List.filled(words, cache.Verdict.unreached)
+
+  for routine in original.routines {
+    last = routine.end() - 1
+    expect cache.residents_at(filled, shape, last) == cache.residents_at(original, shape, last)
+  }
+
+  var question = Question { shape, critical: random_critical(edit rng, original) }
+  if has_traffic {
+    question.workload = Workload { traffic: random_traffic(edit rng), steps: 600 }
+  }
+
+  (before, after) = (Survey.new(original, question), Survey.new(filled, question))
+  expect after.total() == before.total() and after.conflicts() == before.conflicts()
+  expect after.replay()?.by_run == before.replay()?.by_run
 }
