@@ -1,6 +1,7 @@
 // A padded layout, and the moves that led to it. A Plan can only be changed here, so its rules hold
 // however the moves are chosen.
-import ./image { Image }
+import ./filling { is_filled }
+import ./image { Image, Length }
 import ./isa { memory_words }
 import ./paths { misses_during_runs }
 import ./relocation { is_same_program }
@@ -17,6 +18,7 @@ pub type Plan {
   pub readonly image: Image,
   pub readonly survey: Survey,  // Of `image`.
   pub readonly moves: List<Move>,
+  pub readonly fill: Size,  // The words that were added at the end.
 }
   claim @image.padding() <= @allowance
   claim @image.code.size - @image.padding() == @original.code.size - @original.padding()
@@ -25,7 +27,9 @@ pub type Plan {
 
   // The user never gets a layout that's changed, and no better than the one they had.
   claim if @moves.is_empty() {
-    @image == @original
+    is_filled(@original, @image)
+      and @image.code.size == @original.code.size + @fill
+      and weighted_misses(@image, @question) == weighted_misses(@original, @question)
   } else {
     weighted_misses(@image, @question) < weighted_misses(@original, @question)
   }
@@ -51,12 +55,15 @@ pub data OverAllowance {}
 pub fn Plan.new(program: Image, question: Question, allowance: Size) -> Plan fails OverAllowance {
   claim fails == (program.padding() > allowance)
   claim if succeeds {
-    result.original == program and result.question == question and result.allowance == allowance
+    result.original == program
+      and result.question == question
+      and result.allowance == allowance
+      and result.fill == 0
   }
 
   if program.padding() > allowance { fail OverAllowance {} }
   found = Survey.new(program, question)
-  Plan { original: program, question, allowance, image: program, survey: found, moves: [] }
+  Plan { original: program, question, allowance, image: program, survey: found, moves: [], fill: 0 }
 }
 
 // Whether only the layout differs.
@@ -64,6 +71,7 @@ pub spec fn Plan.continues(self, earlier: Plan) -> Bool {
   @original == earlier.original
     and @question == earlier.question
     and @allowance == earlier.allowance
+    and @fill == earlier.fill
 }
 
 // How many more words of padding both the allowance and memory have room for.
@@ -100,6 +108,23 @@ pub fn Plan.try_move(edit self, routine: Size, words: Size) -> Bool {
 
   @moves.push(Move { routine, words, misses: found.total() })
   @image = padded
+  @survey = found
+  true
+}
+
+// Makes the code a whole number of pages, if there's room. Returns whether it did. A later move
+// would undo that, so this comes last.
+pub fn Plan.try_fill(edit self, page_words: Length) -> Bool {
+  words = @image.fill_needed(page_words)
+  if words > @room() { return false }
+  filled = @image.with_fill(words)
+
+  // That an estimate ignores the fill isn't proved, so the count is worked out afresh here too.
+  found = Survey.new(filled, @question)
+  if found.total() != @survey.total() { panic("the fill changed the count of misses") }
+
+  @fill += words
+  @image = filled
   @survey = found
   true
 }

@@ -44,3 +44,24 @@ test "the gaps that an image already has count against the allowance" {
   expect Plan.new(padded, question, 7) fails OverAllowance {}
   expect Plan.new(padded, question, 9).room() == 1
 }
+
+test "a fill follows the moves, and isn't one" {
+  var plan = Plan.new(rivals(), question, 100)
+  expect plan.try_move(3, 2) and plan.try_fill(32)
+  expect plan.image == rivals().with_gap(3, 2).with_fill(16) and plan.fill == 16
+  expect plan.moves.size == 1 and plan.survey.total() == 4
+}
+
+test "a fill shares the allowance with the moves, and with the gaps that the image had" {
+  allowance = each(17, 18)
+  var plan = Plan.new(rivals().with_gap(0, 8), question, allowance)
+  expect plan.try_move(3, 2)
+  expect plan.try_fill(32) == (allowance == 18)
+  expect (plan.image.code.size, plan.fill) == if allowance == 18 { (32, 8) } else { (24, 0) }
+}
+
+test "code that's already whole pages needs no allowance" {
+  var plan = Plan.new(rivals(), question, 0)
+  expect plan.try_fill(each(1, 2))
+  expect plan.image == rivals() and plan.fill == 0
+}
