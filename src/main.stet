@@ -5,8 +5,9 @@ import system
 import ./assembler
 import ./batch { Shape }
 import ./cache
+import ./filling { is_filled }
 import ./flow { Flow }
-import ./image { Image }
+import ./image { Image, Length }
 import ./image_file
 import ./isa { Address, memory_words, word_bytes }
 import ./plan { OverAllowance, Plan, weighted_misses }
@@ -51,6 +52,7 @@ data Analyze {
 data Pad {
   allowance: Size,     // how many bytes of padding the result may have in all
   tries: Count = 100,  // how many places to try a gap at
+  page: PageSize?,     // fill the end of the code to a whole number of pages of this size
 }
 
 type Count = Int where it >= 1, "must be at least 1"
@@ -59,6 +61,10 @@ type Slots = Int where 1 <= it <= memory_words, "must be from 1 to 65536"
 type LineSize = Int
   where 1 <= it <= memory_words * word_bytes and it % word_bytes == 0,
     "must be a multiple of 4, from 4 to 262144"
+
+type PageSize = Int
+  where word_bytes <= it <= memory_words * word_bytes and it.is_power_of_two(),
+    "must be a power of two, from 4 to 262144"
 
 Options is cli.Cli { command as "COMMAND" }
 Output is cli.Cli { out as "-o --out FILE" }
@@ -72,7 +78,10 @@ Focus is cli.Cli {
 }
 
 Analyze is cli.Cli
-Pad is cli.Cli { allowance as "--allowance BYTES", tries as "--tries N" }
+
+Pad is cli.Cli {
+  allowance as "--allowance BYTES", tries as "--tries N", page as "--page BYTES"
+}
 
 fn Cache.shape(self) -> Shape { Shape { slots: @slots, line_words: @line_size / word_bytes } }
 
@@ -156,9 +165,18 @@ fn analyze(program: Image, geometry: Cache, focus: Focus, options: Analyze) -> T
   ])
 }
 
+// The fill is padding too, so the allowance has to cover it.
+fn fill_last_page(edit layout: Plan, page_words: Length) {
+  if layout.try_fill(page_words) { return }
+  bytes = (layout.image.padding() + layout.image.fill_needed(page_words)) * word_bytes
+  fail Refusal {
+    message: "filling the last page would make {bytes} bytes of padding, over the allowance",
+  }
+}
+
 fn pad(file: cli.File, geometry: Cache, focus: Focus, options: Pad, out: Path) -> Text {
   // What's saved is the program that was read, within the allowance, and no larger than that lets
-  // it be. It's only changed if its count is lower.
+  // it be. Apart from the fill for --page, it's only changed if its count is lower.
   claim before save_image(_, saved) {
     last load_image returned loaded
       and last question_for returned question
@@ -167,7 +185,9 @@ fn pad(file: cli.File, geometry: Cache, focus: Focus, options: Pad, out: Path) -
       and is_same_program(loaded, saved)
       and saved.padding() * word_bytes <= options.allowance
       and (saved.code.size - loaded.code.size) * word_bytes <= options.allowance
-      and (saved == loaded or weighted_misses(saved, question) < weighted_misses(loaded, question))
+      and (saved == loaded
+        or (options.page is not none and is_filled(loaded, saved))
+        or weighted_misses(saved, question) < weighted_misses(loaded, question))
   }
 
   claim never uses files except [files.read, save_image]
@@ -184,12 +204,13 @@ fn pad(file: cli.File, geometry: Cache, focus: Focus, options: Pad, out: Path) -
   check_has_run(layout.survey)
   before = Totals.of(layout)
   ending = search.improve(edit layout, options.tries)
+  if options.page is some(page) { fill_last_page(edit layout, page / word_bytes) }
   save_image(out, layout.image)
 
   after = Totals.of(layout)
   report.paragraphs([
     report.coverage(layout.image, question, layout.survey.replay()),
-    report.moves(layout, ending),
+    report.moves(layout, ending) + report.fill(layout, options.page),
     report.comparison(before, after),
     report.conflict_table(layout.image, after.conflicts, focus.top),
   ])

@@ -210,6 +210,13 @@ pub fn moves(layout: Plan, ending: Ending) -> Text {
   unicode.format_table(rows, [:right, :left, :left, :right]) + reason
 }
 
+// What was added to make whole pages of `page` bytes, if that was asked for.
+pub fn fill(layout: Plan, page: Int?) -> Text {
+  page_bytes = page else return ""
+  pages = layout.image.code.size * word_bytes / page_bytes
+  "Filled {(layout.fill * word_bytes).with_commas()} bytes to make {pages.with_noun("page")}.\n"
+}
+
 // `padding` is in words, and `conflicts` is heaviest first. Only a replay has a `worst_run`.
 pub data Totals { padding: Size, misses: Int, worst_run: Int?, conflicts: List<Conflict> }
 
