@@ -43,6 +43,21 @@ after=$("$PROGRAM" analyze padded.img $cache | misses)
 test "$after" -lt "$before"
 test $(($(wc -c < padded.img) - $(wc -c < large.img))) -le 4096
 
+# The largest page is all of memory. A full image needs no fill, and any other ends up as large.
+"$PROGRAM" pad full.img $cache --allowance 0 --page 262144 -o same.img > report
+grep -q '^Filled 0 bytes to make 1 page.$' report
+cmp full.img same.img
+"$PROGRAM" pad large.img $cache --allowance 6144 --tries 4 -o moved.img > report
+"$PROGRAM" pad large.img $cache --allowance 6144 --tries 4 --page 262144 -o paged.img > report
+grep -q '^bytes of padding  *0  *6,144$' report
+"$PROGRAM" analyze moved.img $cache --listing > listing
+"$PROGRAM" analyze paged.img $cache --listing | cmp listing -
+
+printf 'routine main\nhalt\n' | "$PROGRAM" assemble /dev/stdin -o least.img
+"$PROGRAM" pad least.img $cache --allowance 262140 --page 262144 -o paged.img > report
+grep -q '^Filled 262,140 bytes to make 1 page.$' report
+test $(($(wc -c < paged.img) - $(wc -c < least.img))) = 262140
+
 # r7 loops, so a quarter of the program is between the runs of r120. That code would take every
 # slot of the cache above, whatever the gaps.
 question="--slots 512 --line-size 64 --critical r120"

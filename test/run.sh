@@ -91,3 +91,4 @@ ln -s /dev/stdout linked
 expect_only_image assemble "$(dirname "$0")/../examples/link.s"
 expect_only_image pad link.img $cache --allowance 128
 expect_only_image pad link.img $cache --allowance 0
+expect_only_image pad link.img $cache --allowance 128 --page 64
