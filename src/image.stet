@@ -1,4 +1,5 @@
 // A Lark program in memory. An Image can only be made here, so each one has been checked.
+import ./filling { is_filled }
 import ./isa { Address, Instruction, address_text, memory_words }
 import ./relocation { is_same_program }
 
@@ -208,12 +209,20 @@ pub fn Image.with_gap(self, before: Size, words: Size) -> Image {
 
 // The fewest words that would make the code a whole number of pages.
 pub fn Image.fill_needed(self, page_words: Length) -> Size {
+  claim (@code.size + result) % page_words == 0 and result < page_words
+
+  // Memory is whole pages, so it always has room for the fill.
+  claim if page_words.is_power_of_two() { result <= @spare_words() }
+
   @code.size.round_up(page_words) - @code.size
 }
 
 // Adds padding at the end of the code, which moves nothing.
 pub fn Image.with_fill(self, words: Size) -> Image {
   require words <= @spare_words()
+  claim is_filled(self, result) and is_same_program(self, result)
+  claim result.padding() == @padding() + words
+  claim result.code.size == @code.size + words
 
   Image { ..self, code: @code + List.filled(words, isa.pad) }
 }

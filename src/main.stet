@@ -190,6 +190,11 @@ fn pad(file: cli.File, geometry: Cache, focus: Focus, options: Pad, out: Path) -
         or weighted_misses(saved, question) < weighted_misses(loaded, question))
   }
 
+  // The radio's loader only takes whole pages.
+  claim before save_image(_, saved) {
+    if options.page is some(page) { saved.code.size * word_bytes % page == 0 }
+  }
+
   claim never uses files except [files.read, save_image]
 
   check_distinct(file.path(), out)

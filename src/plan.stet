@@ -115,6 +115,17 @@ pub fn Plan.try_move(edit self, routine: Size, words: Size) -> Bool {
 // Makes the code a whole number of pages, if there's room. Returns whether it did. A later move
 // would undo that, so this comes last.
 pub fn Plan.try_fill(edit self, page_words: Length) -> Bool {
+  claim result == ((old @image).fill_needed(page_words) <= (old self).room())
+  claim if result {
+    is_filled(old @image, @image)
+      and @image.code.size % page_words == 0
+      and @image.code.size - (old @image).code.size == @fill - old @fill
+      and @fill - old @fill < page_words
+      and weighted_misses(@image, @question) == weighted_misses(old @image, @question)
+  } else {
+    identical(self, old self)
+  }
+
   words = @image.fill_needed(page_words)
   if words > @room() { return false }
   filled = @image.with_fill(words)
