@@ -118,6 +118,38 @@ padded image. Code that the traffic doesn't reach weighs nothing, and padding ma
 both commands name the critical path's routines that no run fetched, after `Not run by this
 traffic:`.
 
+## Filling the last flash page
+With `--page BYTES`, a power of two from 4 to 262144, `pad` makes its moves and then fills the end
+of the code with the fewest padding words that make it a whole number of pages. That's the code from
+address 0, and not the file. It's filled even if no move is kept, with or without traffic.
+
+```sh
+tmp/main pad tmp/link.img --slots 16 --line-size 16 --critical handle_frame \
+  --allowance 128 --page 64 -o tmp/padded.img
+```
+
+The report begins:
+
+```
+gap  before    final address  misses left
+ 48  checksum  0x00188                 82
+No further gap was found that helps.
+Filled 28 bytes to make 7 pages.
+
+                          before  after
+weighted possible misses     452     82
+conflicts                      3      3
+bytes of padding               0     76
+```
+
+**The fill counts against `--allowance`.** If it doesn't fit after the moves, `pad` saves nothing,
+exits with 1, and says how much padding it would make. That's enough of an allowance to run it again
+with. With `--traffic examples/link.traffic`, the moves above take all 128 bytes, so it says:
+
+```
+icache: filling the last page would make 140 bytes of padding, over the allowance
+```
+
 ## Lark
 It has 256 KiB of code, 4-byte instructions and sixteen 16-bit registers. Data and return addresses
 are kept apart from the code, and don't pass through this cache. The program starts at `main`.
@@ -150,15 +182,19 @@ The encodings are described at the top of src/isa.stet and src/image_file.stet.
     the file and the options, and printing the list, are only tested.
 - The image that `pad` saves has the same instructions in each routine as the one it read, and every
   jump, call, table entry and the entry point leads to the same place in the same routine.
-- That image's padding, with any gaps that it came with, doesn't exceed `--allowance`, and nor does
-  the growth of its code.
+- That image's padding, with any fill and any gaps that it came with, doesn't exceed `--allowance`,
+  and nor does the growth of its code.
+- **With `--page`, that image's code is a whole number of pages.** The fill is only padding at the
+  end. It moves no routine and changes no path, so a verdict that's true without it is true with it.
+  - That `analyze` then gives the very same verdicts is only tested. That the count is the same is
+    checked at run time.
 - A move that the search offers is kept exactly when it fits and lowers the weighted count, which is
-  worked out afresh from the moved image. So `pad` saves either the original image or one with a
-  lower count. That an estimate is the right count, and that the search finds any move, are only
-  tested.
+  worked out afresh from the moved image. So `pad` saves either the original image, with any fill,
+  or one with a lower count. That an estimate is the right count, and that the search finds any
+  move, are only tested.
 - **With traffic, the count is exactly the misses that the image's replay has during runs.** So
-  `pad` saves either the original or an image whose replay misses less. A replay is a path of the
-  program, and its fetches and misses at each address never contradict a verdict.
+  `pad` saves either the original, with any fill, or an image whose replay misses less. A replay is
+  a path of the program, and its fetches and misses at each address never contradict a verdict.
   - That it's the path which this traffic makes the program take, and that it ends where it should,
     are only tested. So is reading the traffic file.
 - No file, however damaged, makes the image reader panic.
@@ -171,6 +207,7 @@ only tested.
   proved, but it's proved that a graph which passes has every path. One that fails stops the
   program.
 - Every reference in an image leads into a routine, and no routine runs on into the next.
+- The count is worked out afresh after a fill, and a change stops the program.
 - Before an image is written, its bytes are read back and compared with it.
 
 ## What's only tested
@@ -200,6 +237,8 @@ Counts and conflicts are the estimate's, unless a replay is named.
 - A replay's fetches, its misses at each address and in each run, and its ending are exactly an
   emulator's on the same traffic, and each move that's kept saves misses there. Its conflicts and
   the routines that no run fetched are exactly a plain model's.
+- `--page` saves exactly the image that `pad` saves without it, lengthened by the fewest words. A
+  fill changes no verdict, conflict, run's misses or line that `state` shows.
 - That a damaged image is refused; the assembler; the options and reports; and that a crash never
   leaves half an image.
 
@@ -228,3 +267,6 @@ nearly fills memory:
 That takes 20 to 100 MB. With 100,000,000 fetches, `analyze` took up to 2 s, and `pad` took 20 s,
 45 s and 155 s with those caches. Memory then reaches about 800 MB, if the lines are one word and
 the runs are very short.
+
+`--page` weighs the image once more. With 100,000,000 fetches that adds 1 to 2 s, and it can double
+the memory: 33 million runs took 1.1 GB.
