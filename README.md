@@ -172,35 +172,37 @@ or more gives 0.
 The encodings are described at the top of src/isa.stet and src/image_file.stet.
 
 ## What's proved
-- **A certain hit is present on every path, and a certain miss on none.** No path reaches code
-  that's called never fetched, and a line that `state` says must be cached is present on every path.
-  That's for any image and cache, and any depth of recursion. src/paths.stet says what a path is.
-  - The proof starts from a check of the control flow graph, which is made on every run (see below).
-  - It would allow a needless "unknown". That there's none is only tested, as are the lines that
-    `state` says may be cached.
-  - It runs from the loaded image and the cache's shape to the list of verdicts or lines. Reading
-    the file and the options, and printing the list, are only tested.
-- The image that `pad` saves has the same instructions in each routine as the one it read, and every
-  jump, call, table entry and the entry point leads to the same place in the same routine.
-- That image's padding, with any fill and any gaps that it came with, doesn't exceed `--allowance`,
-  and nor does the growth of its code.
-- **With `--page`, that image's code is a whole number of pages.** The fill is only padding at the
-  end. It moves no routine and changes no path, so a verdict that's true without it is true with it.
+- **A certain hit's line is present on every path, and a certain miss's on none.** No path reaches
+  code that's called never fetched, and a line that `state` says must be cached is present on every
+  path. That's for any image and cache, and any depth of recursion. A path starts with an empty
+  cache, and any branch may go either way (src/paths.stet).
+  - The proof relies on a check of the control flow graph, which is made at run time (see below).
+  - That no fetch is needlessly called unknown is only tested, as are the lines that `state` says
+    may be cached.
+- **`pad` saves the program that it read.** Each routine has the same instructions, and every jump,
+  call, table entry and the entry point leads to the same place in the same routine.
+- **The saved image's padding is within `--allowance`,** counting any fill and any gaps that it came
+  with. Its code grows by no more than the allowance.
+- **With `--page`, the saved code is a whole number of pages.** The fill is only padding at the end.
+  It moves no routine and changes no path, so a verdict that's true without it is true with it.
   - That `analyze` then gives the very same verdicts is only tested. That the count is the same is
     checked at run time.
-- A move that the search offers is kept exactly when it fits and lowers the weighted count, which is
-  worked out afresh from the moved image. So `pad` saves either the original image, with any fill,
-  or one with a lower count. That an estimate is the right count, and that the search finds any
-  move, are only tested.
-- **With traffic, the count is exactly the misses that the image's replay has during runs.** So
-  `pad` saves either the original, with any fill, or an image whose replay misses less. A replay is
-  a path of the program, and its fetches and misses at each address never contradict a verdict.
+- **A move that the search offers is kept exactly when it fits and lowers the weighted count.** So
+  `pad` saves either the original image, with any fill, or one with a lower count.
+  - That the estimate follows its rules, and that the search finds any move, are only tested.
+    Without traffic, a lower count doesn't promise fewer real misses.
+- **With traffic, the count is exactly the replay's misses during runs of the critical routine.** So
+  each move that's kept makes the replay miss less in those runs. A replay is a path of the program,
+  and its fetches and misses at each address never contradict a verdict.
   - That it's the path which this traffic makes the program take, and that it ends where it should,
-    are only tested. So is reading the traffic file.
-- No file, however damaged, makes the image reader panic.
+    are only tested. So are the exact figures for each address and each run, such as the worst run.
+- No file, however damaged, makes the image reader panic. Damage that leaves a valid program isn't
+  noticed, since an image has no checksum.
 
-Apart from the last, these are about runs that finish. That the analysis ends, and never panics, is
-only tested.
+The proofs start once the input has been read, and stop before the answer is printed or written.
+Reading the files and the options, including finding the routine that `--critical` names, is only
+tested. So are the reports, and the conflicts that they name. It's also only tested that a command
+accepts good input, and finishes without a panic.
 
 ## What's checked at run time
 - The control flow graph has every step that the image's instructions can take. Building it isn't
