@@ -763,3 +763,106 @@ test "--page saves what lengthening by hand would, or names an allowance that's 
     }
   })
 }
+
+// Adds a program with two recursions. `walk` has a loop just after its recursive call, and
+// `handler` has loops around a helper whose recursive call is never made.
+fn with_nested(scene: fn()) {
+  with_tool(() => {
+    make_image("nested", [
+      "routine main|set r9, 10|frame:|call handler|call walk|subi r9, 1|jnz r9, frame|halt",
+      "routine walk|in r0, 0|jz r0, words|call walk|words:|in r0, 0|jnz r0, words|ret",
+      "routine handler|call read|set r1, 10|a:|set r2, 10|b:|set r3, 10|c:",
+      "call read|call decode|call check",
+      "subi r3, 1|jnz r3, c|subi r2, 1|jnz r2, b|subi r1, 1|jnz r1, a",
+      "set r1, 10|d:|set r2, 10|e:|call format|call send",
+      "subi r2, 1|jnz r2, e|subi r1, 1|jnz r1, d|call read|ret",
+      "routine read|jz r0, ok|call handler|ok:|ret",
+      idle("spare1", 6),
+      idle("decode", 4),
+      idle("spare2", 4),
+      idle("format", 4),
+      idle("spare3", 52),
+      idle("check", 4),
+      idle("spare4", 4),
+      idle("send", 4),
+    ])
+
+    scene()
+  })
+}
+
+test "a loop just after a recursive call is weighed inside the recursion" with scenarios {
+  with_nested(() => {
+    result = run_command("analyze nested.img --slots 1 --line-size 4 --critical walk")
+    expect result.stdout.ends_with("""
+      Critical path: walk (10 runs)
+      Weighted possible misses: 2,400
+
+      weight  conflict
+       2,593  walk evicts itself
+          10  main evicts walk
+
+      """)
+  })
+}
+
+test "a recursive call doesn't change how a routine's loops nest" with scenarios {
+  with_nested(() => {
+    result = run_command("analyze nested.img --slots 1 --line-size 4 --critical handler --top 12")
+    expect result == printed("""
+      routine  address  certain hit  certain miss  unknown  never fetched
+      main     0x00000            0             6        0              0
+      walk     0x00018            0             6        0              0
+      handler  0x00030            0            23        0              0
+      read     0x0008c            0             3        0              0
+      spare1   0x00098            0             0        0              6
+      decode   0x000b0            0             4        0              0
+      spare2   0x000c0            0             0        0              4
+      format   0x000d0            0             4        0              0
+      spare3   0x000e0            0             0        0             52
+      check    0x001b0            0             4        0              0
+      spare4   0x001c0            0             0        0              4
+      send     0x001d0            0             4        0              0
+      total                       0            54        0             66
+
+      Critical path: handler (10 runs)
+      Weighted possible misses: 1,757,100
+
+       weight  conflict
+      299,997  decode evicts itself
+      299,997  check evicts itself
+      268,385  handler evicts itself
+      200,596  handler and read evict each other
+      200,398  read evicts itself
+      199,998  handler and decode evict each other
+      199,998  handler and check evict each other
+       29,997  format evicts itself
+       29,997  send evicts itself
+       19,998  handler and format evict each other
+       19,998  handler and send evict each other
+           10  main evicts handler
+      """)
+  })
+}
+
+test "a recursive call that's never made doesn't send pad to a lighter conflict" with scenarios {
+  with_nested(() => {
+    question = "--slots 16 --line-size 16 --critical handler"
+    expect run_command("pad nested.img {question} --allowance 16 -o padded.img") == printed("""
+      gap  before  final address  misses left
+       16  check   0x001c0                 11
+      No further gap was found that helps.
+
+                                 before  after
+      weighted possible misses  220,007     11
+      conflicts                       2      0
+      bytes of padding                0     16
+
+      No routines evict each other on the critical path.
+      """)
+
+    write_file("empty.txt", "")
+    expect run_command("analyze padded.img {question} --traffic empty.txt").stdout
+      .contains("Weighted possible misses: 11\n")
+  })
+}

@@ -164,6 +164,28 @@ test "ten runs in a row keep to the count on any path through tangled code" (
   }
 }
 
+// Ten runs of `handler` really have `real` misses, and keep to its counts.
+fn expect_ten_runs_within_counts(handler: Str, shape: Shape, input: [u16], real: Int) {
+  program =
+    assembled("routine main|set r9 10|frame:|call handler|subi r9 1|jnz r9 frame|halt|{handler}")
+  runs = emulator.run(program, shape.slots, shape.line_words, input, 1).by_run
+  expect runs.sum(missed => missed.size) == real
+  expect_within_counts(program, shape, "handler", runs)
+}
+
+test "the count covers ten recursive calls that each make ten passes of a loop" {
+  handler = "routine handler|in r0 0|jz r0 words|call handler|words:|in r0 0|jnz r0 words|ret"
+  input = List.filled_by(1100, index => u16(Int(index % 10 != 9)))
+  expect_ten_runs_within_counts(handler, Shape { slots: 1, line_words: 1 }, input, 2390)
+}
+
+test "the count covers nested loops around a recursive call that's never made" {
+  handler = "routine handler|call read|set r1 10|a:|set r2 10|b:|set r3 10|c:|call read"
+    + "|subi r3 1|jnz r3 c|subi r2 1|jnz r2 b|subi r1 1|jnz r1 a|call read|ret"
+    + "|routine read|jz r0 ok|call handler|ok:|ret"
+  expect_ten_runs_within_counts(handler, Shape { slots: 4, line_words: 2 }, [], 22_250)
+}
+
 // In longer lines, a fetch that only misses on a loop's first pass can count for every pass.
 test "with one word in a line, a steady program's runs miss just as they're counted" (seed: u64) {
   set_time_limit(120s)
