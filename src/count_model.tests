@@ -16,6 +16,13 @@ type Place =
 
 type Places = Set<Place>
 
+// `start` is the member that starts each pass. A recursion's members are its routines' first
+// places.
+data Loop { start: Place, members: Places }
+
+// One way to choose the starts. In each list, a loop comes before those that are nested in it.
+data Nesting { loops: List<Loop>, recursions: List<Loop> }
+
 type Paths {
   program: Image,
   slots: Size,
@@ -51,20 +58,14 @@ pub data Count {
   shares: Map<(Size, Int), Int>,  // By routine and line: how often its possible misses there run.
 }
 
-// If a loop can be entered at several places, the rules don't say which one starts a pass, so
+// If a loop or a recursion has several ways in, the rules don't say which one starts a pass, so
 // there's an answer for each way of choosing.
 pub fn counts(program: Image, slots: Size, line_words: Size, critical: Size) -> List<Count> {
   var paths = Paths.new(program, slots, line_words)
   paths.between = between_model.addresses(program, critical)
   root = Callee.routine(critical)
-  steps = Map.of(paths.runs[root].keys(), place => (place, paths.steps(place)))
-  var starts: List<Place> = [paths.start(root)]
-  for place in paths.runs[root] {
-    if paths.outside_callee(place) is some(callee) { starts.push(paths.start(callee)) }
-  }
-
-  nestings(steps, starts, paths.runs[root]).map(loops => {
-    Count { by_line: paths.count(root, loops), shares: paths.shares(root, loops) }
+  paths.nestings(root).map(nesting => {
+    Count { by_line: paths.count(root, nesting), shares: paths.shares(root, nesting) }
   })
 }
 
@@ -134,24 +135,18 @@ fn Paths.run_from(self, starts: [Place]) -> Places {
   })
 }
 
-// Whether they're the same routine, or can each call the other.
-fn Paths.are_grouped(self, one: Callee, other: Callee) -> Bool {
-  @runs[one].has(@start(other)) and @runs[other].has(@start(one))
-}
+// A routine's loops come from its own jumps alone, and recursions from the calls alone.
+fn Paths.nestings(self, root: Callee) -> List<Nesting> {
+  jumps = Map.of(@runs[root].keys(), place => (place, @onward(place)))
+  var calls = Map<Place, List<Place>>()
+  for place in @runs[root] {
+    edit callees = calls.get_or_insert(@start(@owner(place)), [])
+    if @callee(place) is some(callee) { callees.push(@start(callee)) }
+  }
 
-// What a place calls, unless that's recursion.
-fn Paths.outside_callee(self, place: Place) -> Callee? {
-  callee = try @callee(place)
-  if @are_grouped(callee, @owner(place)) { none } else { callee }
-}
-
-// Recursion counts as a loop, so its calls and returns are steps like any other.
-fn Paths.steps(self, place: Place) -> List<Place> {
-  if @callee(place) is some(callee) and @outside_callee(place) is none { return [@start(callee)] }
-  :end(callee) = place else return @onward(place)
-  @reached.keys()
-    .filter(site => @callee(site) == callee and @outside_callee(site) is none)
-    .flat_map(site => @onward(site))
+  ways = nestings(calls, [@start(root)], Set.of(calls.keys()), calls.size)
+  nestings(jumps, calls.keys(), @runs[root], 9)
+    .flat_map(loops => { ways.map(recursions => Nesting { loops, recursions }) })
 }
 
 // Returns each way to list the loops in a region, and those nested in them up to `room` deep. A
@@ -161,9 +156,9 @@ fn nestings(
   steps: Map<Place, List<Place>>,
   starts: [Place],
   region: Places,
-  room: Int = 9,
-) -> List<List<Places>> {
-  var ways: List<List<Places>> = [[]]
+  room: Int,
+) -> List<List<Loop>> {
+  var ways: List<List<Loop>> = [[]]
   if room == 0 { return ways }
   inside = Map.of(region.keys(), place => (place, steps[place].filter(next => region.has(next))))
   after = Map.of(region.keys(), place => {
@@ -176,12 +171,12 @@ fn nestings(
     members = after[place].filter(other => after[other].has(place))
     done.add_all(members)
 
-    var choices = List<List<Places>>()
+    var choices = List<List<Loop>>()
     for header in members {
       is_way_in = steps.any((from, nexts) => not members.has(from) and nexts.has(header))
       if not is_way_in and not starts.has(header) { continue }
       for inner in nestings(steps, starts, members.difference(Set.of([header])), room - 1) {
-        choices.push_unique([members] + inner)
+        choices.push([Loop { start: header, members }] + inner)
       }
     }
 
@@ -198,11 +193,11 @@ fn Paths.missed_line(self, place: Place) -> Int? {
   if @contents[line % @slots][address].any(content => content != line) { line } else { none }
 }
 
-// The lines that may miss in a loop or a routine, or in anything that it calls from outside.
+// The lines that may miss in a loop or a routine, or in anything that it calls.
 fn Paths.missed_lines(self, scope: Places) -> Set<Int> {
   var all = copy scope
   for place in scope {
-    if @outside_callee(place) is some(callee) { all.add_all(@runs[callee]) }
+    if @callee(place) is some(callee) { all.add_all(@runs[callee]) }
   }
 
   Set.of(all.filter_map(place => @missed_line(place)))
@@ -213,28 +208,42 @@ fn Paths.is_settled(self, line: Int, missed: Set<Int>) -> Bool {
   missed.filter(other => other % @slots == line % @slots) == Set.of([line])
 }
 
-// How often a routine, or the recursion that it's part of, is entered.
-fn Paths.entries(self, callee: Callee, root: Callee, loops: [Places]) -> Int {
-  if @are_grouped(callee, root) {
-    return if @between.is_empty() { 1 } else { 10 }
-  }
-
-  sites = @runs[root].filter(site => {
-    @outside_callee(site) is some(called) and @are_grouped(called, callee)
-  })
-
-  weighted(sites.keys().sum(site => @weight(site, root, loops)), 0)
+fn Paths.weighed_runs(self) -> Int {
+  if @between.is_empty() { 1 } else { 10 }
 }
 
-fn Paths.weight(self, place: Place, root: Callee, loops: [Places]) -> Int {
-  weighted(@entries(@owner(place), root, loops), loops.count(each => each.has(place)))
+// How often the routines that begin at `firsts` are called by any other, or to begin a run.
+fn Paths.entries(self, firsts: Places, root: Callee, nesting: Nesting) -> Int {
+  sites = @runs[root].keys().filter(site => {
+    @callee(site) is some(callee)
+      and firsts.has(@start(callee))
+      and not firsts.has(@start(@owner(site)))
+  })
+
+  runs = if firsts.has(@start(root)) { @weighed_runs() } else { 0 }
+  runs + sites.sum(site => @weight(site, root, nesting))
+}
+
+// How often a routine runs.
+fn Paths.times(self, routine: Callee, root: Callee, nesting: Nesting) -> Int {
+  first = @start(routine)
+  if nesting.recursions.first_where(each => each.start == first) is some(recursion) {
+    weighted(@entries(recursion.members, root, nesting), 1)
+  } else {
+    weighted(@entries(Set.of([first]), root, nesting), 0)
+  }
+}
+
+fn Paths.weight(self, place: Place, root: Callee, nesting: Nesting) -> Int {
+  depth = nesting.loops.count(each => each.members.has(place))
+  weighted(@times(@owner(place), root, nesting), depth)
 }
 
 fn weighted(entries: Int, depth: Int) -> Int { min(entries * Int(10).pow(depth), 1_000_000_000) }
 
 // A line counts each time the program goes from where it can be evicted to where it can't: into a
 // loop, into a routine, or into a fetch of it.
-fn Paths.count(self, root: Callee, loops: [Places]) -> Map<Size, Int> {
+fn Paths.count(self, root: Callee, nesting: Nesting) -> Map<Size, Int> {
   var by_line = Map<Size, Int>()
   missed = @missed_lines(@runs[root])
   missed_between = Set.of(@between.filter_map(address => @missed_line(:instruction(address))))
@@ -243,22 +252,23 @@ fn Paths.count(self, root: Callee, loops: [Places]) -> Map<Size, Int> {
     if @is_settled(line, missed_in_pass) {
       by_line[line] = 1
     } else if @is_settled(line, missed) {
-      by_line[line] = @entries(root, root, loops)
+      by_line[line] = @weighed_runs()
     }
   }
 
+  loops = nesting.loops.map(each => copy each.members)
   for index, each in loops {
     owner = @owner(each.keys()[0])
     around = loops[..index].filter(outer => outer.has_all(each))
-    times = weighted(@entries(owner, root, loops), around.size)
+    times = weighted(@times(owner, root, nesting), around.size)
     @charge(edit by_line, around.last() else @runs[owner], @missed_lines(each), times)
   }
 
   for place in @runs[root] {
     scope = loops.last_where(each => each.has(place)) else @runs[@owner(place)]
-    times = @weight(place, root, loops)
+    times = @weight(place, root, nesting)
     if @missed_line(place) is some(line) { @charge(edit by_line, scope, Set.of([line]), times) }
-    if @outside_callee(place) is some(callee) {
+    if @callee(place) is some(callee) {
       @charge(edit by_line, scope, @missed_lines(@runs[callee]), times)
     }
   }
@@ -275,11 +285,11 @@ fn Paths.charge(self, edit by_line: Map<Size, Int>, outer: Places, inner: Set<In
   }
 }
 
-fn Paths.shares(self, root: Callee, loops: [Places]) -> Map<(Size, Int), Int> {
+fn Paths.shares(self, root: Callee, nesting: Nesting) -> Map<(Size, Int), Int> {
   var shares = Map<(Size, Int), Int>()
   for place in @runs[root] {
     if @missed_line(place) is some(line) and @owner(place) is :routine(routine) {
-      shares.get_or_insert((routine, line), 0) += @weight(place, root, loops)
+      shares.get_or_insert((routine, line), 0) += @weight(place, root, nesting)
     }
   }
 

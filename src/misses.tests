@@ -96,6 +96,14 @@ test "the counts are the plain model's at the limits of nesting and of weight" {
   expect_model_counts(repeating, shape, 1)
 }
 
+test "the counts are the plain model's for recursions that nest past the limit of weight" {
+  set_time_limit(120s)
+  chain = List.filled_by(12, n => "routine f{n + 1}|jz r0 out|call f{n}|call f{n + 2}|out:|ret")
+  ends = "routine f0|ret|routine f13|call f12|ret"
+  program = assembled("routine main|call f1|halt|{chain.join("|")}|{ends}")
+  expect_model_counts(program, Shape { slots: each(1, 40), line_words: 1 }, 0)
+}
+
 // How often each line is among these addresses.
 fn times_by_line(addresses: [Int], shape: Shape) -> Map<Size, Int> {
   var times = Map<Size, Int>()
