@@ -6,24 +6,24 @@ import ./image { Image }
 import ./model
 
 // A table counts as a routine that calls one of its entries.
-type Callee = routine(Size) | table(Size)
+pub type Callee = routine(Size) | table(Size)
 
-type Place =
+pub type Place =
   | instruction(Int)
   | choice(Size)       // The start of a table.
   | entry(Size, Size)  // A table's call of one routine.
   | end(Callee)        // Where all of its returns meet.
 
-type Places = Set<Place>
+pub type Places = Set<Place>
 
 // `start` is the member that starts each pass. A recursion's members are its routines' first
 // places.
-data Loop { start: Place, members: Places }
+pub data Loop { start: Place, members: Places }
 
 // One way to choose the starts. In each list, a loop comes before those that are nested in it.
-data Nesting { loops: List<Loop>, recursions: List<Loop> }
+pub data Nesting { loops: List<Loop>, recursions: List<Loop> }
 
-type Paths {
+pub type Paths {
   program: Image,
   slots: Size,
   line_words: Size,
@@ -33,7 +33,7 @@ type Paths {
   between: Set<Int> = Set(),          // The addresses between the critical routine's runs.
 }
 
-fn Paths.new(program: Image, slots: Size, line_words: Size) -> Paths {
+pub fn Paths.new(program: Image, slots: Size, line_words: Size) -> Paths {
   contents = model.explore_any_depth(program, slots, line_words)
   var paths = Paths { program, slots, line_words, contents }
   paths.reached = paths.run_from([:instruction(program.entry)])
@@ -69,7 +69,7 @@ pub fn counts(program: Image, slots: Size, line_words: Size, critical: Size) -> 
   })
 }
 
-fn Paths.owner(self, place: Place) -> Callee {
+pub fn Paths.owner(self, place: Place) -> Callee {
   match place {
     :instruction(address) => :routine(@program.routine_at(address))
     :choice(index) | :entry(index, _) => :table(index)
@@ -77,14 +77,14 @@ fn Paths.owner(self, place: Place) -> Callee {
   }
 }
 
-fn Paths.start(self, callee: Callee) -> Place {
+pub fn Paths.start(self, callee: Callee) -> Place {
   match callee {
     :routine(index) => :instruction(@program.routines[index].start)
     :table(index) => :choice(index)
   }
 }
 
-fn Paths.callee(self, place: Place) -> Callee? {
+pub fn Paths.callee(self, place: Place) -> Callee? {
   if place is :entry(_, routine) { return Callee.routine(routine) }
   :instruction(address) = place else return none
   operand = @program.code[address].operand
@@ -107,7 +107,7 @@ fn Paths.can_return(self, callee: Callee) -> Bool {
 }
 
 // The places that can come next in the same routine.
-fn Paths.onward(self, place: Place) -> List<Place> {
+pub fn Paths.onward(self, place: Place) -> List<Place> {
   if @callee(place) is some(callee) and not @can_return(callee) { return [] }
   match place {
     :end(_) => []
@@ -136,7 +136,7 @@ fn Paths.run_from(self, starts: [Place]) -> Places {
 }
 
 // A routine's loops come from its own jumps alone, and recursions from the calls alone.
-fn Paths.nestings(self, root: Callee) -> List<Nesting> {
+pub fn Paths.nestings(self, root: Callee) -> List<Nesting> {
   jumps = Map.of(@runs[root].keys(), place => (place, @onward(place)))
   var calls = Map<Place, List<Place>>()
   for place in @runs[root] {

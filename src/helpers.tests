@@ -80,6 +80,35 @@ fn random_routine(edit rng: Rng, index: Int, callees: [Text], longest: Size) -> 
   source + "|l{size}:|ret"
 }
 
+// Routines that call each other freely, from inside loops and outside them. Any call can be
+// skipped, so all of their code can run. Recursions often nest, or have several ways in.
+pub fn mixed_program(edit rng: Rng) -> Image {
+  count = rng.between(2, 5)
+  var routines = List.filled_by(count, index => {
+    "routine {routine_name(index)}|{mixed_block(edit rng, count, 2, "l{index}")}|ret"
+  })
+
+  rng.shuffle(edit routines)
+  with_random_gaps(edit rng, assembled(routines.join("|")))
+}
+
+fn mixed_block(edit rng: Rng, routines: Int, depth: Int, prefix: Str) -> Text {
+  var parts = List<Text>()
+  for index in 0..rng.between(1, 3) {
+    (label, callee) = ("{prefix}_{index}", routine_name(rng.between(1, routines - 1)))
+    parts.push(match rng.below(12) {
+      0..=2 if depth > 0 => {
+        "{label}:|{mixed_block(edit rng, routines, depth - 1, label)}|jnz r0 {label}"
+      }
+      3..=8 => "jz r0 {label}|call {callee}|{label}:"
+      9 => "jz r0 {label}|dispatch r0 {label}|table {label} {callee} r1|{label}:"
+      else => "nop"
+    })
+  }
+
+  parts.join("|")
+}
+
 // A program that always ends, since each loop and each recursion runs at most ten times. Its
 // branches and dispatches go by its input, which should be zeros and ones.
 pub fn counted_program(edit rng: Rng) -> Image {

@@ -1,11 +1,12 @@
 import random
 import ./batch { Shape }
 import ./between_model
+import ./bounded_runs
 import ./count_model
 import ./emulator
 import ./helpers {
-  assembled, counted_program, random_critical, random_input, random_program, random_shape,
-  steady_program,
+  assembled, counted_program, mixed_program, random_critical, random_input, random_program,
+  random_shape, steady_program,
 }
 import ./image { Image, Length }
 
@@ -72,6 +73,7 @@ test "each line's count is the plain model's, for any critical path" (seed: u64)
     random_program(edit rng, 4, 10, false),
     random_program(edit rng, 4, 10, true),
     counted_program(edit rng),
+    mixed_program(edit rng),
   ] {
     expect_model_counts(program, random_shape(edit rng), random_critical(edit rng, program))
   }
@@ -169,6 +171,22 @@ test "ten runs in a row keep to the count on any path through tangled code" (
     fetches = emulator.run(program, 1, 1, input, critical, true).by_run
     too_long = fetches.find_where(run => run.any(address => run.count(at => at == address) > 10))
     expect_within_counts(program, shape, routine.name, runs[..(too_long else runs.size)])
+  }
+}
+
+test "no line misses more than its count within the bounds, however loops and recursion mix" (
+  seed: u64,
+) {
+  set_time_limit(120s)
+  var rng = random.new(seed)
+  for program in [random_program(edit rng, rng.between(1, 5), 8, true), mixed_program(edit rng)] {
+    // With a cache of one word, nearly every fetch misses, so no weight can hide behind a hit.
+    for shape in [random_shape(edit rng), Shape { slots: 1, line_words: 1 }] {
+      critical = random_critical(edit rng, program)
+      counts = counted(program, shape, program.routines[critical].name).by_line
+      real = bounded_runs.most_misses(edit rng, program, shape.slots, shape.line_words, critical)
+      for line, times in real { expect times <= (counts.get(line) else 0) }
+    }
   }
 }
 
