@@ -44,7 +44,10 @@
 - An instruction is between runs if some path fetches it after one run has ended and before another begins. A routine that's only called before the first run and after the last isn't.
 - A routine that repeats is weighed as one loop of ten passes, however it's called. Each pass is one run, with the code between runs. A line that nothing in that loop can evict counts once, and any other counts ten times what it would in one run.
 - Fetches between runs can evict, but add no misses to the count. A routine that's only between runs is named for what it evicts, and never as a victim. For a conflict's weight, each of its lines that may miss is taken to miss ten times. `pad` tries gaps for these conflicts as for any other.
-- Recursion counts as a loop, and jumps back to the same place are one loop. If a loop can be entered at several places, one of them is taken to start each pass. Loops nested more than nine deep in one routine weigh no more, and no fetch weighs more than a billion, over all the runs that are weighed.
+- A routine's loops come from its own jumps alone, and jumps back to the same place are one loop.
+- A recursion is one more loop. The routine where the critical path enters it starts each pass, so all of that routine runs ten times for each entry. Calls back to the start add no weight, though what they fetch can evict. Any recursion that's left without them is nested inside. Every other call weighs as it would without recursion.
+- If a loop or a recursion has several ways in, one of them is taken as the start, and it runs ten times for an entry by any of them.
+- Loops nested more than nine deep in one routine weigh no more, and no fetch weighs more than a billion, over all the runs that are weighed.
 - An eviction is only a conflict if the evicted line is expected to miss more than once. A conflict's weight is an estimate for ranking, and the weights don't add up to the count.
 - Each eviction adds to its conflict the evicting line's count, or one less than the evicted line's if that's lower, but no more than either routine's own share of its line. That share is the sum of how often the routine's possible misses in the line are expected to run, over all the runs that are weighed.
 - A lower count is enough to keep a move, even if a real run then misses more. A fetch that only misses on a loop's first pass can count for every pass.

@@ -54,9 +54,29 @@ leave the option out. Without traffic, a routine that can run again after it has
 don't count. Code that only runs before the first run or after the last is neither counted nor
 named.
 
-That count is an estimate, which takes each loop to run ten times. It can be far too low, as for a
-routine that calls itself twice (52 for a real 2,047), and a layout with a lower count can still
-miss more in a real run. NOTES.md has the finer rules.
+That count is an estimate, which takes each loop and each recursion to run ten times whenever it's
+entered. It can be far too low, as for a routine that calls itself twice (63 for a real 4,093), and a
+layout with a lower count can still miss more in a real run. NOTES.md has the finer rules.
+
+### Which runs the estimate bounds
+No line really misses more than its count during up to ten runs in a row of the critical routine,
+whatever runs between them, if each of those runs keeps to both of these:
+
+- **A loop makes at most ten passes each time it's entered.** A loop is a largest set of one
+  routine's instructions that all lead to each other by its own jumps, stepping over calls. Its
+  start is where it's entered. Entering it begins a pass, and so does each step back to its start,
+  so jumps back to the same place share their ten. Any loop that's left without those steps is
+  nested, and has its own ten. Each call of a routine, even a recursive one, enters its loops afresh.
+- **A recursion's start is called at most ten times in all each time the recursion is entered,**
+  counting the call that enters, and not just ten deep. A recursion is a largest set of routines that
+  all lead to each other by calls, where a table is a routine that calls its entries. It's entered
+  by a call from outside the set, or by the beginning of a run, and its start is the routine where
+  that happens. Any recursion that's left without the calls back to the start is nested, and has its
+  own ten. A call counts toward its recursion's latest entry that hasn't returned.
+
+If the critical path has several ways into a loop or a recursion, the runs have to keep to this
+whichever is taken as the start. No fetch weighs more than a billion, so a line's count is only a
+bound while it's less than that.
 
 ## Weighing by real traffic
 With `--traffic FILE`, `analyze` and `pad` replay captured input through the program. The count is
@@ -219,13 +239,11 @@ Counts and conflicts are the estimate's, unless a replay is named.
   depth of recursion. So are the code between runs, the conflicts and their weights, for any
   critical routine.
 - Each line's weighted count is exactly that of a plain model of the rules in NOTES.md, for any
-  critical routine, and each kept move lowers the model's count. Where a loop can be entered at
-  several places, any of them is accepted as its start.
-- On an emulator, no line misses more than its count during up to ten runs in a row of the critical
-  routine, whatever runs between them. That's while, in each run, each loop starts at most ten
-  passes and each recursion makes at most ten calls in all. Loops that start at the same instruction
-  share their ten. No fetch weighs more than a billion, so the bound also stops there, and ten runs
-  of loops that nest nine deep can pass it.
+  critical routine, and each kept move lowers the model's count. Where a loop or a recursion has
+  several ways in, any of them is accepted as its start.
+- No line misses more than its count in [the runs that the estimate
+  bounds](#which-runs-the-estimate-bounds). That's tried on an emulator, and on paths that take any
+  mix of loops and recursion as far as those bounds allow.
 - If a program has no choices, runs each loop ten times and calls each routine from one place, the
   whole program's count is exactly the emulator's for lines with no unknown fetch. With one word in
   a line it's exact for all of them, as is the count for a routine that runs once or ten times, and

@@ -6,8 +6,8 @@ import ./between
 import ./flow { Flow }
 import ./loops { Nest }
 
-// A loop is expected to run ten times each time it's entered. Nothing is expected to run more than
-// a billion times, or a chain of calls could double the estimate at every step.
+// A loop or a recursion is expected to run ten times each time it's entered. Nothing is expected to
+// run more than a billion times, or a chain of calls could double the estimate at every step.
 const loop_runs = 10
 const deepest_loop = 9
 const max_weight = 1_000_000_000
@@ -38,18 +38,19 @@ pub fn CriticalPath.new(flow: Flow, root: Size) -> CriticalPath {
 
   // allow(slow-guard): the list that it checks has one item.
   entries = calls.reachable([root]).map(index => Int(flow.procedures[index].entry))
-  nest = loops.find(edges_with_recursion(flow, groups), entries, deepest_loop)
+  nest = loops.find(copy flow.edges, entries, deepest_loop)
 
   is_between = between.find(flow, root)
 
   // The groups are the first scopes, and the loops follow.
   root_scope = groups.count + nest.loops.size
+  scope_of_loop = loop_scopes(flow, groups, nest)
   var path = CriticalPath {
     runs: if is_between.has(true) { loop_runs } else { 1 },
     weights: List.filled(flow.nodes.size, 0),
     is_between,
     scopes: List.filled_by(flow.nodes.size, node => {
-      nest.innermost[node].map(index => groups.count + index)
+      nest.innermost[node].map(index => scope_of_loop[index])
         else groups.labels[flow.nodes[node].procedure]
     }),
     scope_count: root_scope + 1,
@@ -57,7 +58,9 @@ pub fn CriticalPath.new(flow: Flow, root: Size) -> CriticalPath {
     links: [],
   }
 
-  path.weigh(flow, groups, nest, groups.labels[root])
+  called = path.weigh(flow, calls, nest, root)
+  path.link(flow, groups, nest, scope_of_loop, called)
+  path.links.push(Link { outer: root_scope, inner: groups.labels[root], times: path.runs })
   for node in 0..flow.nodes.size {
     if path.is_between[node] and not path.has(node) { path.scopes[node] = root_scope }
   }
@@ -78,61 +81,91 @@ fn reached_calls(flow: Flow) -> Graph {
   })
 }
 
-// The flow's edges, but with calls and returns inside a group as jumps, so that recursion is a
-// loop.
-fn edges_with_recursion(flow: Flow, groups: Components) -> Graph {
-  Graph.filled_by(flow.nodes.size, (edges, index) => {
-    node = flow.nodes[index]
-    group = groups.labels[node.procedure]
-    if not flow.is_reached[index] { return }
-    if node.callee is some(callee) and groups.labels[callee] == group {
-      edges.add(flow.procedures[callee].entry)
-    } else if index == flow.procedures[node.procedure].exit {
-      for site in flow.call_sites[node.procedure] {
-        if groups.labels[flow.nodes[site].procedure] != group { continue }
-        for next in flow.edges.successors(site) { edges.add(next) }
-      }
-    } else {
-      for next in flow.edges.successors(index) { edges.add(next) }
-    }
-  })
+// By loop. One with a call that stays in its group can fetch all that the group can, so it shares
+// the group's scope.
+fn loop_scopes(flow: Flow, groups: Components, nest: Nest) -> List<Size> {
+  var scopes: List<Size> = List.filled_by(nest.loops.size, index => groups.count + index)
+  for site, node in flow.nodes {
+    group = groups.labels[node.callee else continue]
+    if group != groups.labels[node.procedure] { continue }
+    for index in nest.around(site) { scopes[index] = group }
+  }
+
+  scopes
 }
 
-// Passes the weights down from callers to callees, and records the links on the way.
-fn CriticalPath.weigh(edit self, flow: Flow, groups: Components, nest: Nest, root_group: Size) {
+// Passes the weights down from callers to callees. Returns how often each procedure runs.
+//
+// A recursion is a loop in the graph of calls. In reverse postorder, every call that adds to a
+// procedure's weight comes before that procedure. The exception is inside the deepest recursion
+// that's found, where everything already has the greatest weight.
+fn CriticalPath.weigh(edit self, flow: Flow, calls: Graph, nest: Nest, root: Size) -> List<Weight> {
+  recursions = loops.find(copy calls, [root], deepest_loop)
+  var called = List.filled(flow.procedures.size, Weight(0))
+  add_calls(edit called, recursions, [], root, @runs)
+
+  // allow(slow-guard): the list that it checks has one item.
+  for caller in reverse calls.postorder([root]) {
+    inside = recursions.around(caller)
+    for node in flow.procedures[caller].entry..flow.procedures[caller].exit {
+      if not flow.is_reached[node] { continue }
+      @weights[node] = weight_at(called[caller], nest.depth_of(node))
+      callee = flow.nodes[node].callee else continue
+      add_calls(edit called, recursions, inside, callee, @weights[node])
+    }
+  }
+
+  called
+}
+
+// Adds the calls of `callee` by a procedure that's in the recursions `inside`. Each recursion that
+// they enter runs its start ten times, wherever it's entered. Nothing else adds to a start's
+// weight.
+fn add_calls(edit called: [Weight], recursions: Nest, inside: [Size], callee: Size, times: Weight) {
+  var is_start = false
+  for index in recursions.around(callee) {
+    start = recursions.loops[index].header
+    if start == callee { is_start = true }
+    if not inside.has(index) { add_weight(edit called[start], weight_at(times, 1)) }
+  }
+
+  if not is_start { add_weight(edit called[callee], times) }
+}
+
+// Records how the scopes enter each other. `called` is how often each procedure runs.
+fn CriticalPath.link(
+  edit self,
+  flow: Flow,
+  groups: Components,
+  nest: Nest,
+  scope_of_loop: [Size],
+  called: [Weight],
+) {
   var loops_in = List.filled(groups.count, List<Size>())
   for index, each in nest.loops {
     loops_in[groups.labels[flow.nodes[each.header].procedure]].push(index)
   }
 
-  var entered = List.filled(groups.count, Weight(0))
-  entered[root_group] = @runs
-  @links.push(Link { outer: @root_scope, inner: root_group, times: @runs })
-  for group in reverse 0..groups.count {
-    if entered[group] == 0 { continue }
-    for index in loops_in[group] {
-      each = nest.loops[index]
-      outer = each.outer.map(around => groups.count + around) else group
-      times = weight_at(entered[group], each.depth - 1)
-      @links.push(Link { outer, inner: groups.count + index, times })
-    }
-
+  for group in 0..groups.count {
     for member in groups.members(group) {
       for node in flow.procedures[member].entry..flow.procedures[member].exit {
-        if not flow.is_reached[node] { continue }
-        times = weight_at(entered[group], nest.depth_of(node))
-        @weights[node] = times
-
         inner = groups.labels[flow.nodes[node].callee else continue]
-        if inner == group { continue }
-        entered[inner] = min(entered[inner] + times, max_weight)
-        @links.push(Link { outer: @scopes[node], inner, times })
+        if inner == group or not @has(node) { continue }
+        @links.push(Link { outer: @scopes[node], inner, times: @weights[node] })
       }
     }
-  }
 
-  @links.reverse()
+    for index in reverse loops_in[group] {
+      (each, inner) = (nest.loops[index], scope_of_loop[index])
+      if inner == group { continue }
+      outer = each.outer.map(around => scope_of_loop[around]) else group
+      times = weight_at(called[flow.nodes[each.header].procedure], each.depth - 1)
+      @links.push(Link { outer, inner, times })
+    }
+  }
 }
+
+fn add_weight(edit total: Weight, times: Weight) { total = min(total + times, max_weight) }
 
 fn weight_at(entered: Weight, depth: Size) -> Weight {
   min(entered * loop_runs.pow(depth), max_weight)

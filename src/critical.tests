@@ -31,8 +31,28 @@ test "any entry of a table may be the one that's called, however often it's list
   expect weights(source) == [1, 1, 1, 1]
 }
 
-test "recursion is a loop on the way down, and another on the way back" {
-  expect weights("routine main|jz r0 out|call main|nop|ret|out:|ret") == [10, 10, 10, 10, 1]
+test "all of a routine that calls itself runs ten times for each entry" {
+  expect weights("routine main|jz r0 out|call main|nop|ret|out:|ret") == [10, 10, 10, 10, 10]
+  expect weights("routine main|call f|call f|halt|routine f|jz r0 top|call f|top:|jz r0 top|ret")
+    == [1, 1, 1, 20, 20, 200, 20]
+}
+
+test "a recursion starts where the critical path enters it, and calls back add nothing" {
+  source = "routine main|call f|halt|routine f|top:|call g|jz r0 top|call g|ret"
+    + "|routine g|jz r0 out|call f|out:|ret"
+  expect weights(source) == [1, 1, 100, 100, 10, 10, 110, 110, 110]
+  expect weights(source, 2) == [0, 0, 1000, 1000, 100, 100, 100, 100, 100]
+}
+
+test "a recursion that's left without the calls back is nested" {
+  source = "routine main|call f|ret|routine f|jz r0 out|call main|call f|out:|ret"
+  expect weights(source) == [10, 10, 100, 100, 100, 100]
+}
+
+test "a recursion's start runs ten times for an entry by another way too" {
+  source = "routine main|call f|top:|call g|jz r0 top|halt"
+    + "|routine f|jz r0 out|call g|out:|ret|routine g|call f|ret"
+  expect weights(source) == [1, 10, 10, 1, 110, 110, 110, 120, 120]
 }
 
 test "a chain of calls that doubles at each step stops at a billion" {

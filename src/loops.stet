@@ -15,6 +15,17 @@ pub fn Nest.depth_of(self, node: Size) -> Size {
   if @innermost[node] is some(index) { @loops[index].depth } else { 0 }
 }
 
+// The indexes of the loops that a node is in, innermost first.
+pub fn Nest.around(self, node: Size) -> List<Size> {
+  var found = List<Size>(), next = @innermost[node]
+  while next is some(index) {
+    found.push(index)
+    next = @loops[index].outer
+  }
+
+  found
+}
+
 // Loops that are deeper than `deepest` are left as part of the loop around them.
 pub fn find(take edges: Graph, entries: [Int], deepest: Size) -> Nest {
   var nest = Nest { loops: [], innermost: List.filled(edges.node_count, none) }

@@ -43,6 +43,12 @@ test "an inner loop with no rival counts once for each pass of the outer loop" {
   expect by_line(source, 2) == [1, 10, 0, 10]
 }
 
+test "what a call back fetches can evict a loop's line, but only from inside the loop" {
+  main = "routine main|jz r0 out|call f|nop|out:|ret"
+  expect by_line("{main}|routine f|top:|nop|jz r0 top|call main|ret", 1) == [20, 20]
+  expect by_line("{main}|routine f|top:|nop|call main|jz r0 top|ret", 1) == [20, 200]
+}
+
 test "a line that's certainly cached before the path begins doesn't count" {
   expect by_line("routine main|call g|halt|routine g|nop|nop|ret", 4, "g") == [0, 1]
 }
