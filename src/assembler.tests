@@ -26,6 +26,10 @@ test "each kind of operand is assembled, and a label belongs to its routine" {
   expect program.tables[0] == [3, 0] and program.entry == 3
 }
 
+test "a comment that ends in a bare carriage return doesn't swallow the next instruction" {
+  expect assemble("routine main\nnop ; wait\rout r0, 1\nret").code.size == 3
+}
+
 table WrongLine | source: Str     | message: Str {
   mnemonic      | "fly r1"        | "fly isn't an instruction"
   padding       | "pad"           | "pad isn't an instruction"

@@ -866,3 +866,55 @@ test "a recursive call that's never made doesn't send pad to a lighter conflict"
       .contains("Weighted possible misses: 11\n")
   })
 }
+
+const link_source: [u8] = embed "../examples/link.s"
+
+// Adds the radio link's image.
+fn with_link(scene: fn()) {
+  with_tool(() => {
+    write_file("link.s", link_source)
+    expect run_command("assemble link.s -o link.img") == CommandResult {}
+    scene()
+  })
+}
+
+const link = "link.img --slots 16 --critical handle_frame"
+
+test "a bare carriage return ends a line of traffic, and its comment" with scenarios {
+  with_link(() => {
+    write_file(
+      "serial.txt",
+      "; one quote, then another\r1 1 ; locked\r0 1 3 0x0a87 0x44b5 0x541b 0x570f\r\n"
+        + "0 1 3 0x0a86\r0 0x5935 0x4998 0x8660\n",
+    )
+
+    expect run_command("analyze {link} --line-size 16 --traffic serial.txt") == printed("""
+      routine       address  certain hit  certain miss  unknown  never fetched  fetches  misses
+      main          0x00000            0             1        2              0        6       2
+      handle_frame  0x0000c           15             0        6              0       65       6
+      descramble    0x00060            6             2        0              0       48      12
+      on_heartbeat  0x00080            3             0        1              0        0       0
+      on_quote      0x00090            6             0        2              0       16       2
+      on_trade      0x000b0            9             0        2              0        0       0
+      tune          0x000dc            5             1        4              0        6       4
+      self_test     0x00104            0             0        0             21        0       0
+      checksum      0x00158            4             2        1              0       42      14
+      total                           48             6       18             21      183      40
+
+      Replayed 183 fetches, until port 0 ran out.
+      Not run by this traffic: on_heartbeat, on_trade, tune
+
+      Critical path: handle_frame (3 runs replayed)
+      Weighted possible misses: 34
+      Misses in a run: median 14, 99th percentile 20, worst 20 (run 1)
+
+      weight  conflict
+          20  descramble and checksum evict each other
+           2  handle_frame and checksum evict each other
+      """)
+
+    write_file("quote.txt", "1 1\r0 1 3 0x0a87 0x44b5 0x541b 0x570f")
+    expect run_command("analyze {link} --line-size 16 --traffic quote.txt").stdout
+      .contains("Weighted possible misses: 20\n")
+  })
+}
