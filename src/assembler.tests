@@ -1,3 +1,6 @@
+import random
+import ./helpers { with_random_endings }
+
 fn mistake_in(source: Str) -> Text {
   _ = assemble(source) catch mistake { return mistake.text() }
   "no mistake"
@@ -50,6 +53,24 @@ table WrongLine | source: Str     | message: Str {
 test "a mistake is reported with its line" {
   wrong = each(WrongLine.all)
   expect mistake_in("routine main\n{wrong.source}\nret") == "line 2: {wrong.message}"
+}
+
+test "each line is assembled and numbered, however the lines end" (seed: u64) {
+  var rng = random.new(seed), lines: List<Text> = ["routine main"], code = List<Instruction>()
+  for value in 0..rng.below(12) {
+    lines.grow_by(rng.below(3), "")
+    lines.push("set r0, {value}")
+    code.push(Instruction { opcode: :set, operand: u16(value) })
+  }
+
+  lines.push("ret")
+  code.push(Instruction { opcode: :ret })
+  expect assemble(with_random_endings(edit rng, lines)).code == code
+
+  bad = rng.between(1, lines.size - 1)
+  lines[bad] = "fly"
+  expect mistake_in(with_random_endings(edit rng, lines))
+    == "line {bad + 1}: fly isn't an instruction"
 }
 
 test "mistakes in the program as a whole" {

@@ -9,6 +9,22 @@ import ./traffic { Traffic }
 // Assembles a program that's written with `|` between its lines.
 pub fn assembled(source: Str) -> Image { assembler.assemble(source.replace("|", "\n")) }
 
+// Joins the lines with any mix of endings, and gives some a comment. The last may have no ending,
+// and the first a byte-order mark.
+pub fn with_random_endings(edit rng: Rng, lines: [Text]) -> Text {
+  var text = if rng.below(4) == 0 { "\u{feff}" } else { "" }
+  for index, line in lines {
+    text.add(line + ["", "", " ", " ; 1 nop"][rng.below(4)])
+    if index == lines.size - 1 and rng.below(2) == 0 { break }
+
+    // An LF just after a CR would be part of that ending.
+    ending = ["\r", "\r\n", "\n"][rng.below(if text.ends_with("\r") { 2 } else { 3 })]
+    text.add(ending)
+  }
+
+  text
+}
+
 // Mostly small enough for lines to conflict, but a line can be long enough for several routines.
 // With one word in a line, a program can need several batches.
 pub fn random_shape(edit rng: Rng) -> Shape {
