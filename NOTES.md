@@ -31,6 +31,7 @@
 - It starts with a sample of sizes, but weighs every size that fits before it says that no gap helps. That takes a try for each 64 sizes at each place.
 - If no move helps, `pad` still succeeds, and writes the image unchanged but for any fill.
 - `--out` can't be the input file or the traffic file. If it's standard output, `pad` prints its report on standard error.
+- In assembly and in traffic, LF, CR LF and a bare CR each end one line and its comment, in any mix. Messages number the lines that way.
 - An image has no checksum, so damage that leaves a valid program isn't noticed.
 
 ### With `--page`

@@ -35,7 +35,7 @@ type Outline {
 
 pub fn assemble(source: Str) -> Image fails Mistake {
   var outline = Outline {}
-  for index, line in source.lines() {
+  for index, line in split_lines(source) {
     words = line.cut(';').0.replace(",", " ").words().map(word => copy word)
     keyword = words.first() else continue
     outline.add(Statement { line: index + 1, keyword, arguments: copy words[1..] })
@@ -134,6 +134,16 @@ fn Outline.instruction(self, statement: Statement, labels: Scope) -> Instruction
 fn Statement.register(self, word: Str) -> Register {
   if word.strip_prefix("r")?.parse_digits(10) is some(number) and number < 16 { return u8(number) }
   fail @mistake("{word} isn't a register from r0 to r15")
+}
+
+// LF, CR LF and a bare CR each end one line. `lines` only knows the first two.
+pub fn split_lines(text: Str) -> List<Str> {
+  var lines = List<Str>()
+  for part in text.lines() {
+    for line in part.split('\r') { lines.push(line) }
+  }
+
+  lines
 }
 
 pub fn parse_u16(word: Str, line: Int) -> u16 fails Mistake {

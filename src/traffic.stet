@@ -9,7 +9,7 @@ pub data Traffic { by_port: List<List<u16>> }
 
 pub fn Traffic.parse(text: Str) -> Traffic fails Mistake {
   var by_port = List<List<u16>>()
-  for index, line in text.lines() {
+  for index, line in assembler.split_lines(text) {
     numbers = line.cut(';').0.words().map(word => assembler.parse_u16(word, index + 1))
     port = numbers.first() else continue
     if numbers.size == 1 {
