@@ -53,6 +53,14 @@ grep -q '^bytes of padding  *0  *6,144$' report
 "$PROGRAM" analyze moved.img $cache --listing > listing
 "$PROGRAM" analyze paged.img $cache --listing | cmp listing -
 
+# A fill that can't fit is refused in a second or so. This search would take many minutes.
+code=0
+timeout 30 "$PROGRAM" pad large.img --slots 64 --line-size 16 --allowance 4096 --page 8192 \
+  --tries 10000 -o never.img 2> error || code=$?
+test $code = 1
+test ! -e never.img
+grep -qx 'icache: filling the last page would make 6144 bytes of padding, over the allowance' error
+
 printf 'routine main\nhalt\n' | "$PROGRAM" assemble /dev/stdin -o least.img
 "$PROGRAM" pad least.img $cache --allowance 262140 --page 262144 -o paged.img > report
 grep -q '^Filled 262,140 bytes to make 1 page.$' report
