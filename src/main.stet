@@ -174,6 +174,13 @@ fn fill_last_page(edit layout: Plan, page_words: Length) {
   }
 }
 
+// Whether the allowance covers the image's own padding, and its fill if nothing were moved.
+spec fn has_room_for_fill(program: Image, options: Pad) -> Bool {
+  page_words = (options.page else word_bytes) / word_bytes
+  fill = program.code.size.round_up(page_words) - program.code.size
+  (program.padding() + fill) * word_bytes <= options.allowance
+}
+
 fn pad(file: cli.File, geometry: Cache, focus: Focus, options: Pad, out: Path) -> Text {
   // What's saved is the program that was read, within the allowance, and no larger than that lets
   // it be. Apart from the fill for --page, it's only changed if its count is lower.
@@ -193,6 +200,11 @@ fn pad(file: cli.File, geometry: Cache, focus: Focus, options: Pad, out: Path) -
   // The radio's loader only takes whole pages.
   claim before save_image(_, saved) {
     if options.page is some(page) { saved.code.size * word_bytes % page == 0 }
+  }
+
+  // A search can take minutes, so there's none for an image whose fill could never fit.
+  claim before search.improve {
+    last load_image returned loaded and has_room_for_fill(loaded, options)
   }
 
   claim never uses files except [files.read, save_image]
