@@ -37,7 +37,7 @@
 ### With `--page`
 - A page is a power of two from 4 to 262144 bytes. The fill is the fewest padding words at the end that make the code whole pages, counting from address 0, with any padding that it already ends in.
 - The fill isn't a move. It's added after the search, which keeps the same moves as it would without `--page`, even if that's none.
-- If the fill would go over the allowance, the exit code is 1, and the message gives the total padding that it would make. That much allowance is always enough for the fill, whatever moves the search then keeps.
+- If the fill would go over the allowance, the exit code is 1, and the message gives the total padding that it would make. That much allowance is always enough for the fill, whatever moves the search then keeps. If even the unmoved image's fill wouldn't fit, there's no search.
 - When a filled image is read, its fill is a gap like any other. It counts against the allowance, and a later move shifts it and doesn't use it up.
 
 ### Without traffic

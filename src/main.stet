@@ -122,6 +122,10 @@ fn assemble(source: cli.File, out: Path) {
 }
 
 fn question_for(program: Image, geometry: Cache, focus: Focus) -> Question {
+  claim if succeeds {
+    result.shape == geometry.shape() and (result.workload is none) == (focus.traffic is none)
+  }
+
   critical = if focus.critical is some(name) {
     program.find_named(name) else fail Refusal { message: "there's no routine named {name}" }
   } else {
@@ -166,10 +170,9 @@ fn analyze(program: Image, geometry: Cache, focus: Focus, options: Analyze) -> T
 }
 
 // The fill is padding too, so the allowance has to cover it.
-fn fill_last_page(edit layout: Plan, page_words: Length) {
-  if layout.try_fill(page_words) { return }
-  bytes = (layout.image.padding() + layout.image.fill_needed(page_words)) * word_bytes
-  fail Refusal {
+fn fill_refusal(program: Image, page_words: Length) -> Refusal {
+  bytes = (program.padding() + program.fill_needed(page_words)) * word_bytes
+  Refusal {
     message: "filling the last page would make {bytes} bytes of padding, over the allowance",
   }
 }
@@ -219,9 +222,14 @@ fn pad(file: cli.File, geometry: Cache, focus: Focus, options: Pad, out: Path) -
   }
 
   check_has_run(layout.survey)
+  page = options.page.map(bytes => Length(bytes / word_bytes))
+  if page is some(words) and program.fill_needed(words) > layout.room() {
+    fail fill_refusal(program, words)
+  }
+
   before = Totals.of(layout)
   ending = search.improve(edit layout, options.tries)
-  if options.page is some(page) { fill_last_page(edit layout, page / word_bytes) }
+  if page is some(words) and not layout.try_fill(words) { fail fill_refusal(layout.image, words) }
   save_image(out, layout.image)
 
   after = Totals.of(layout)
