@@ -868,11 +868,13 @@ test "a recursive call that's never made doesn't send pad to a lighter conflict"
 }
 
 const link_source: [u8] = embed "../examples/link.s"
+const link_traffic: [u8] = embed "../examples/link.traffic"
 
-// Adds the radio link's image.
+// Adds the radio link's image, and its traffic.
 fn with_link(scene: fn()) {
   with_tool(() => {
     write_file("link.s", link_source)
+    write_file("link.traffic", link_traffic)
     expect run_command("assemble link.s -o link.img") == CommandResult {}
     scene()
   })
@@ -916,5 +918,30 @@ test "a bare carriage return ends a line of traffic, and its comment" with scena
     write_file("quote.txt", "1 1\r0 1 3 0x0a87 0x44b5 0x541b 0x570f")
     expect run_command("analyze {link} --line-size 16 --traffic quote.txt").stdout
       .contains("Weighted possible misses: 20\n")
+  })
+}
+
+test "the moves leave room for the fill, so a larger allowance isn't refused" with scenarios {
+  with_link(() => {
+    command = "pad {link} --line-size 16 --traffic link.traffic --page 64 -o paged.img"
+    expect run_command("{command} --allowance {each(76, 128, 139)}") == printed("""
+      Replayed 25,561 fetches, until port 0 ran out.
+
+      gap  before    final address  misses left
+       48  checksum  0x00198              1,109
+       16  on_trade  0x000c0              1,094
+      There's no room for another line of padding.
+      Filled 12 bytes to make 7 pages.
+
+                                before  after
+      weighted possible misses   4,084  1,094
+      misses in the worst run       20     12
+      conflicts                      2      2
+      bytes of padding               0     76
+
+      weight  conflict
+       1,076  on_quote and checksum evict each other
+           2  handle_frame and tune evict each other
+      """)
   })
 }
