@@ -210,6 +210,13 @@ fn pad(file: cli.File, geometry: Cache, focus: Focus, options: Pad, out: Path) -
     last load_image returned loaded and has_room_for_fill(loaded, options)
   }
 
+  // That's the only refusal over the fill, and there's none of any kind after the search.
+  claim before fill_refusal {
+    last load_image returned loaded and not has_room_for_fill(loaded, options)
+  }
+
+  claim after search.improve returned _ { save_image called }
+
   claim never uses files except [files.read, save_image]
 
   check_distinct(file.path(), out)

@@ -736,30 +736,37 @@ test "a fill that's a byte over the allowance is refused, and nothing is saved" 
   })
 }
 
-test "--page saves what lengthening by hand would, or names an allowance that's enough" (seed: u64)
-    with scenarios {
+fn lengthened_by_hand(program: Image, page: Int) -> Image {
+  var code = copy program.code
+  while code.size * 4 % page != 0 { code.push(isa.pad) }
+  Image.new(code, program.routines, program.tables, program.entry)
+}
+
+test "--page keeps the moves of the largest allowance that makes whole pages, if there's one" (
+  seed: u64,
+) with scenarios {
   set_time_limit(120s)
   var rng = random.new(seed)
   program = counted_program(edit rng)
   (allowance, page) = (program.padding() * 4 + rng.below(200), 4 << rng.below(7))
   with_tool(() => {
     write_file("in.img", image_file.encode(program))
-    command = "pad in.img --slots 8 --line-size 12 -o out.img"
-    expect run_command("{command} --allowance {allowance}").exit_code == 0
-    plain = saved_image("out.img")
-    var code = copy plain.code
-    while code.size * 4 % page != 0 { code.push(isa.pad) }
-    by_hand = Image.new(code, plain.routines, plain.tables, plain.entry)
+    command = "pad in.img --slots 8 --line-size 12"
+    needed = lengthened_by_hand(program, page).padding() * 4
+    for index, allowed in [allowance, needed, needed + page - 1] {
+      result = run_command("{command} --allowance {allowed} --page {page} -o {index}.img")
+      if needed > allowed {
+        message = "filling the last page would make {needed} bytes of padding, over the allowance"
+        expect result == refused(message) and read_file_bytes("{index}.img") is none
+        continue
+      }
 
-    needed = by_hand.padding() * 4
-    result = run_command("{command} --allowance {allowance} --page {page}")
-    if needed <= allowance {
-      expect result.exit_code == 0 and saved_image("out.img") == by_hand
-    } else {
-      expect result
-        == refused("filling the last page would make {needed} bytes of padding, over the allowance")
-      expect saved_image("out.img") == plain
-      expect run_command("{command} --allowance {needed} --page {page}").exit_code == 0
+      var largest = needed
+      while largest + page <= allowed { largest += page }
+      plain = run_command("{command} --allowance {largest} -o plain.img")
+      expect result.exit_code == 0 and plain.exit_code == 0
+      expect saved_image("{index}.img") == lengthened_by_hand(saved_image("plain.img"), page)
+      expect result.stdout.cut_text("\nFilled").0 == plain.stdout.cut_text("\n\n").0
     }
   })
 }
