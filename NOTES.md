@@ -1,8 +1,5 @@
 # Notes
 
-## Open questions
-- What should `pad` do when the fill for `--page` would take the padding over the allowance? The fill is padding, so rule 4 covers it, and `pad` refuses and saves nothing. It could instead give up moves until the fill fits, but then `--page` would change the layout and its misses. Or the allowance could leave the fill out.
-
 ## Rules that must always hold
 1. A fetch is called a certain hit only if its line is present on every path.
 2. A fetch is called a certain miss only if its line is absent on every path, and "never fetched" only if no path reaches it.
@@ -15,6 +12,7 @@
 9. Traffic changes no verdict, and no replay contradicts one.
 10. With `--page`, the code of any image that `pad` saves is a whole number of pages.
 11. The fill moves no routine, and changes no verdict and no count of misses.
+12. `pad` refuses over the fill only when the unmoved image's fill doesn't fit the allowance.
 
 ## Other rules
 - Any branch may go either way, and a dispatch may call any entry of its table. Only a replay has register values.
@@ -36,8 +34,9 @@
 
 ### With `--page`
 - A page is a power of two from 4 to 262144 bytes. The fill is the fewest padding words at the end that make the code whole pages, counting from address 0, with any padding that it already ends in.
-- The fill isn't a move. It's added after the search, which keeps the same moves as it would without `--page`, even if that's none.
-- If the fill would go over the allowance, the exit code is 1, and the message gives the total padding that it would make. That much allowance is always enough for the fill, whatever moves the search then keeps. If even the unmoved image's fill wouldn't fit, there's no search.
+- The moves leave room for the fill. `pad` takes the largest total padding within the allowance that makes whole pages. It keeps just the moves, and gives the reason for stopping, that it would with that allowance and no `--page`.
+- The fill isn't a move. It's added after the search, even if that keeps none.
+- If the unmoved image's fill would go over the allowance, `pad` refuses without searching. The exit code is 1, and the message gives the total padding that it would make, which is the least allowance that's enough.
 - When a filled image is read, its fill is a gap like any other. It counts against the allowance, and a later move shifts it and doesn't use it up.
 
 ### Without traffic

@@ -162,12 +162,13 @@ conflicts                      3      3
 bytes of padding               0     76
 ```
 
-**The fill counts against `--allowance`.** If it doesn't fit after the moves, `pad` saves nothing,
-exits with 1, and says how much padding it would make. That's enough of an allowance to run it again
-with. With `--traffic examples/link.traffic`, the moves above take all 128 bytes, so it says:
+**The fill counts against `--allowance`,** and the moves leave room for it. They get the largest
+total padding within the allowance that makes whole pages, which is 76 of the 128 bytes above. If
+even the unmoved image's fill doesn't fit, `pad` refuses without searching. It saves nothing, exits
+with 1, and names the least allowance that would do. With `--allowance 8`, it says:
 
 ```
-icache: filling the last page would make 140 bytes of padding, over the allowance
+icache: filling the last page would make 12 bytes of padding, over the allowance
 ```
 
 ## Lark
@@ -207,6 +208,8 @@ The encodings are described at the top of src/isa.stet and src/image_file.stet.
   It moves no routine and changes no path, so a verdict that's true without it is true with it.
   - That `analyze` then gives the very same verdicts is only tested. That the count is the same is
     checked at run time.
+- **`pad` only refuses over the fill if the unmoved image's fill doesn't fit the allowance,** and
+  then it doesn't search. Whatever moves a search keeps, the fill fits after them.
 - **A move that the search offers is kept exactly when it fits and lowers the weighted count.** So
   `pad` saves either the original image, with any fill, or one with a lower count.
   - That the estimate follows its rules, and that the search finds any move, are only tested.
@@ -257,8 +260,9 @@ Counts and conflicts are the estimate's, unless a replay is named.
 - A replay's fetches, its misses at each address and in each run, and its ending are exactly an
   emulator's on the same traffic, and each move that's kept saves misses there. Its conflicts and
   the routines that no run fetched are exactly a plain model's.
-- `--page` saves exactly the image that `pad` saves without it, lengthened by the fewest words. A
-  fill changes no verdict, conflict, run's misses or line that `state` shows.
+- `--page` saves exactly the image that `pad` saves without it, given the largest allowance that
+  makes whole pages, and lengthened by the fewest words. A fill changes no verdict, conflict, run's
+  misses or line that `state` shows.
 - That a damaged image is refused; the assembler; the options and reports; and that a crash never
   leaves half an image.
 

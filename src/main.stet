@@ -230,13 +230,11 @@ fn pad(file: cli.File, geometry: Cache, focus: Focus, options: Pad, out: Path) -
 
   check_has_run(layout.survey)
   page = options.page.map(bytes => Length(bytes / word_bytes))
-  if page is some(words) and program.fill_needed(words) > layout.room() {
-    fail fill_refusal(program, words)
-  }
+  if page is some(words) and not layout.reserve_fill(words) { fail fill_refusal(program, words) }
 
   before = Totals.of(layout)
   ending = search.improve(edit layout, options.tries)
-  if page is some(words) and not layout.try_fill(words) { fail fill_refusal(layout.image, words) }
+  if page is some(words) { layout.fill_last_page(words) }
   save_image(out, layout.image)
 
   after = Totals.of(layout)

@@ -727,7 +727,7 @@ test "--page is a power of two from 4 to 262144" with scenarios {
 
 test "a fill that's a byte over the allowance is refused, and nothing is saved" with scenarios {
   with_feed(() => {
-    // The move takes 32 bytes, and the fill 16.
+    // The next page is 48 bytes away. The move takes 32 of them.
     command = "pad {feed} --traffic day.txt --page 64 -o paged.img"
     expect run_command("{command} --allowance 47")
       == refused("filling the last page would make 48 bytes of padding, over the allowance")

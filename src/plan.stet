@@ -112,22 +112,34 @@ pub fn Plan.try_move(edit self, routine: Size, words: Size) -> Bool {
   true
 }
 
-// Makes the code a whole number of pages, if there's room. Returns whether it did. A later move
-// would undo that, so this comes last.
-pub fn Plan.try_fill(edit self, page_words: Length) -> Bool {
-  claim result == ((old @image).fill_needed(page_words) <= (old self).room())
+// Lowers the allowance to the largest that makes whole pages, so that any moves will leave room for
+// the fill. Returns false if there's no room for it even now.
+pub fn Plan.reserve_fill(edit self, page_words: Length) -> Bool {
+  claim result == (@image.padding() + @image.fill_needed(page_words) <= old @allowance)
+  claim identical(self, Plan { ..old self, allowance: @allowance })
   claim if result {
-    is_filled(old @image, @image)
-      and @image.code.size % page_words == 0
-      and @image.code.size - (old @image).code.size == @fill - old @fill
-      and @fill - old @fill < page_words
-      and weighted_misses(@image, @question) == weighted_misses(old @image, @question)
+    (@image.code.size - @image.padding() + @allowance) % page_words == 0
+      and old @allowance - page_words < @allowance <= old @allowance
   } else {
-    identical(self, old self)
+    @allowance == old @allowance
   }
 
+  least = @image.padding() + @image.fill_needed(page_words)
+  if least > @allowance { return false }
+  @allowance = least + (@allowance - least).round_down(page_words)
+  true
+}
+
+// Makes the code a whole number of pages. A later move would undo that, so this comes last.
+pub fn Plan.fill_last_page(edit self, page_words: Length) {
+  proved require @image.fill_needed(page_words) <= @room()
+  claim is_filled(old @image, @image)
+    and @image.code.size % page_words == 0
+    and @image.code.size - (old @image).code.size == @fill - old @fill
+    and @fill - old @fill < page_words
+    and weighted_misses(@image, @question) == weighted_misses(old @image, @question)
+
   words = @image.fill_needed(page_words)
-  if words > @room() { return false }
   filled = @image.with_fill(words)
 
   // That an estimate ignores the fill isn't proved, so the count is worked out afresh here too.
@@ -137,5 +149,4 @@ pub fn Plan.try_fill(edit self, page_words: Length) -> Bool {
   @fill += words
   @image = filled
   @survey = found
-  true
 }
