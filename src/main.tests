@@ -952,3 +952,45 @@ test "the moves leave room for the fill, so a larger allowance isn't refused" wi
       """)
   })
 }
+
+test "a move that would bring a gap to the cache's size has that much taken off" with scenarios {
+  with_link(() => {
+    options = "--line-size 4 --traffic link.traffic --allowance 512 --page 64"
+    expect run_command("pad {link} {options} -o small.img") == printed("""
+      Replayed 25,561 fetches, until port 0 ran out.
+
+      gap  before        final address  misses left
+       36  descramble    0x00090             18,032
+        4  on_heartbeat  0x000c4             17,765
+       56  on_trade      0x0015c             17,763
+       12  handle_frame  0x00018             17,761
+        4  on_heartbeat  0x000c4             17,754
+       60  on_quote      0x00104             17,753
+        8  on_heartbeat  0x000c4             17,747
+       -8  on_quote      0x00104             17,744
+        4  on_heartbeat  0x000c4             17,737
+       -4  on_quote      0x00104             17,736
+      No further gap was found that helps.
+      Filled 32 bytes to make 9 pages.
+
+                                before   after
+      weighted possible misses  23,469  17,736
+      misses in the worst run       84      68
+      conflicts                     18      20
+      bytes of padding               0     204
+
+      weight  conflict
+       5,816  descramble and checksum evict each other
+       4,096  handle_frame and checksum evict each other
+       2,596  handle_frame and descramble evict each other
+       2,445  handle_frame and on_quote evict each other
+         791  descramble and on_quote evict each other
+         538  main evicts on_quote
+         530  on_quote and checksum evict each other
+         345  handle_frame evicts itself
+         326  handle_frame and on_trade evict each other
+          84  on_trade evicts descramble
+              and 10 more
+      """)
+  })
+}
