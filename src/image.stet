@@ -175,6 +175,13 @@ pub fn Image.routines_in(self, start: Int, end: Int) -> [Routine] {
 // How many words of memory are in no routine, up to the end of the code.
 pub fn Image.padding(self) -> Size { @code.count(instruction => instruction.opcode is :pad) }
 
+// The words of padding between a routine and the one before it, or address 0.
+pub fn Image.gap_before(self, routine: Size) -> Size {
+  require routine < @routines.size
+
+  @routines[routine].start - if routine == 0 { 0 } else { @routines[routine - 1].end() }
+}
+
 // How many more words of padding would fit in memory.
 pub fn Image.spare_words(self) -> Int { memory_words - @code.size }
 

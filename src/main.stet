@@ -11,7 +11,7 @@ import ./image { Image, Length }
 import ./image_file
 import ./isa { Address, memory_words, word_bytes }
 import ./plan { OverAllowance, Plan, weighted_misses }
-import ./relocation { is_same_program }
+import ./relocation { gaps_grow_by_less, is_same_program }
 import ./replay { Steps, Workload }
 import ./report { Totals }
 import ./search
@@ -198,6 +198,12 @@ fn pad(file: cli.File, geometry: Cache, focus: Focus, options: Pad, out: Path) -
       and (saved == loaded
         or (options.page is not none and is_filled(loaded, saved))
         or weighted_misses(saved, question) < weighted_misses(loaded, question))
+  }
+
+  // No routine's gap shrinks. None grows by the cache's size either, which would only waste flash.
+  claim before save_image(_, saved) {
+    last load_image returned loaded
+      and gaps_grow_by_less(loaded, saved, geometry.slots * (geometry.line_size / word_bytes))
   }
 
   // The radio's loader only takes whole pages.

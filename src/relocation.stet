@@ -11,6 +11,13 @@ pub spec fn is_same_program(before: Image, after: Image) -> Bool {
     and is_same_place(before, before.entry, after, after.entry)
 }
 
+// The gap before each routine is at least what it was, and has grown by less than `words`.
+pub spec fn gaps_grow_by_less(before: Image, after: Image, words: Int) -> Bool {
+  every index in 0..min(before.routines.size, after.routines.size) {
+    0 <= after.gap_before(index) - before.gap_before(index) < words
+  }
+}
+
 spec fn has_same_routines(before: Image, after: Image) -> Bool {
   after.routines.size == before.routines.size and every index in 0..before.routines.size {
     after.routines[index].name == before.routines[index].name
