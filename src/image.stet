@@ -186,26 +186,32 @@ pub fn Image.gap_before(self, routine: Size) -> Size {
 pub fn Image.spare_words(self) -> Int { memory_words - @code.size }
 
 // Where an address ends up when `words` of padding are inserted at `cut`.
-pub fn moved(address: Address, cut: Address, words: Size) -> Address {
+pub fn moved(address: Address, cut: Address, words: Int) -> Address {
   if address >= cut { address + words } else { address }
 }
 
 // Inserts padding before a routine, which moves it and all the later ones, and makes every
-// reference follow its target.
-pub fn Image.with_gap(self, before: Size, words: Size) -> Image {
-  require before < @routines.size, words <= @spare_words()
+// reference follow its target. If `words` is negative, that much of the gap there is taken out.
+pub fn Image.with_gap(self, before: Size, words: Int) -> Image {
+  require before < @routines.size, -@gap_before(before) <= words <= @spare_words()
   claim is_same_program(self, result)
   claim result.padding() == @padding() + words
   claim result.code.size == @code.size + words
+  claim every index in 0..@routines.size {
+    result.gap_before(index) == @gap_before(index) + if index == before { words } else { 0 }
+  }
 
   cut = @routines[before].start
+  kept = min(cut, cut + words)
+  if @code[kept..cut].any(word => word != isa.pad) { panic("an Image's gaps are only padding") }
+
   relocated = @code.map(instruction => {
     if not instruction.has_target() { return instruction }
     Instruction { ..instruction, operand: u16(moved(instruction.operand, cut, words)) }
   })
 
   Image {
-    code: relocated[..cut] + List.filled(words, isa.pad) + relocated[cut..],
+    code: relocated[..kept] + List.filled(max(words, 0), isa.pad) + relocated[cut..],
     routines: @routines.map(routine => {
       Routine { ..routine, start: moved(routine.start, cut, words) }
     }),

@@ -113,6 +113,14 @@ test "a padded program is valid, and does what the original did" (seed: u64, gap
   expect emulator.run(padded, 4, 4, input).output == emulator.run(original, 4, 4, input).output
 }
 
+test "taking padding out of a gap is as if it had never been put there" (seed: u64) {
+  var rng = random.new(seed)
+  original = counted_program(edit rng)
+  (routine, kept, extra) = (rng.below(original.routines.size), rng.below(3), rng.below(50))
+  expect original.with_gap(routine, kept + extra).with_gap(routine, -extra)
+    == original.with_gap(routine, kept)
+}
+
 test "a fill is padding after the last routine, and counts toward the next fill" {
   original = sample(with_operand(:call, 3), [[0, 3]], 3)
   expect [1, 2, 4, 8, 16].map(page_words => original.fill_needed(page_words)) == [0, 1, 3, 3, 11]
