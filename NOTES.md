@@ -1,5 +1,8 @@
 # Notes
 
+## Open questions
+- Should the search offer a move that only fits once the cache's size is taken off it? It doesn't, since it's meant to be otherwise as before: it weighs the sizes that the allowance has room for, and stops when there's no room. Offering them could find a few more moves when the allowance is nearly spent, but would change which layouts `pad` saves.
+
 ## Rules that must always hold
 1. A fetch is called a certain hit only if its line is present on every path.
 2. A fetch is called a certain miss only if its line is absent on every path, and "never fetched" only if no path reaches it.
@@ -13,6 +16,7 @@
 10. With `--page`, the code of any image that `pad` saves is a whole number of pages.
 11. The fill moves no routine, and changes no verdict and no count of misses.
 12. `pad` refuses over the fill only when the unmoved image's fill doesn't fit the allowance.
+13. The moves of one `pad` add less than the cache's size before any routine, and no gap that the input came with shrinks.
 
 ## Other rules
 - Any branch may go either way, and a dispatch may call any entry of its table. Only a replay has register values.
@@ -22,7 +26,8 @@
 - The critical routine repeats if some path begins another run of it after one has ended. A recursive call is part of the run that makes it, so the entry point never repeats.
 - A dispatch table counts as a routine that calls one of its entries.
 - "Fewer conflicts" is judged by the count, and not by pairs of routines. A move may trade one heavy conflict for several light ones. `pad` shows both figures.
-- A move puts whole cache lines of padding before a routine, which shifts it and all the later ones. Routines keep their order, and existing gaps are never closed. So padding can't help a routine that evicts itself, even if aligning it would.
+- A move puts whole cache lines of padding before a routine, which shifts it and all the later ones. Routines keep their order, and the input's gaps are never closed. So padding can't help a routine that evicts itself, even if aligning it would.
+- When a move would bring what this `pad` has put before one routine to the cache's size or more, the cache's size comes off that move. Its row shows the net change, such as -8, and it's judged by the image that results. The bytes saved go back to the allowance. Of two sizes that are as good, the search takes the one that's smaller before anything comes off.
 - Total padding includes the gaps that the input already has. An image that's already over the allowance is refused, and padding an image twice can't spend the allowance twice.
 - The padded image has to fit in memory, whatever the allowance.
 - The search tries a gap at up to `--tries` places, and says if that's why it stopped. The places are just after the first of two rivals, and just before the second. The same input always gives the same layout.

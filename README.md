@@ -45,6 +45,9 @@ weight  conflict
      9  main evicts tune
 ```
 
+A gap as large as the cache brings every line back to its slot. So when the moves before one routine
+add up to that, the cache's size comes off the last, and its row shows the net change, such as `-8`.
+
 Addresses and sizes are in bytes. The exit code is 1 if the input is refused, and 2 for a bad option
 or a file that can't be read or written. Each command has `--help`.
 
@@ -204,13 +207,16 @@ The encodings are described at the top of src/isa.stet and src/image_file.stet.
   call, table entry and the entry point leads to the same place in the same routine.
 - **The saved image's padding is within `--allowance`,** counting any fill and any gaps that it came
   with. Its code grows by no more than the allowance.
+- **One `pad` adds less than the cache's size before any routine,** and no routine's gap ends up
+  smaller than it came.
 - **With `--page`, the saved code is a whole number of pages.** The fill is only padding at the end.
   It moves no routine and changes no path, so a verdict that's true without it is true with it.
   - That `analyze` then gives the very same verdicts is only tested. That the count is the same is
     checked at run time.
 - **`pad` only refuses over the fill if the unmoved image's fill doesn't fit the allowance,** and
   then it doesn't search. Whatever moves a search keeps, the fill fits after them.
-- **A move that the search offers is kept exactly when it fits and lowers the weighted count.** So
+- **A move that the search offers is kept exactly when it fits and lowers the weighted count.**
+  It has to fit before the cache's size comes off it, and the count is of the image that results. So
   `pad` saves either the original image, with any fill, or one with a lower count.
   - That the estimate follows its rules, and that the search finds any move, are only tested.
     Without traffic, a lower count doesn't promise fewer real misses.
@@ -232,6 +238,7 @@ accepts good input, and finishes without a panic.
   proved, but it's proved that a graph which passes has every path. One that fails stops the
   program.
 - Every reference in an image leads into a routine, and no routine runs on into the next.
+- What a move takes out of a gap is only padding.
 - The count is worked out afresh after a fill, and a change stops the program.
 - Before an image is written, its bytes are read back and compared with it.
 

@@ -11,6 +11,7 @@ pub data Shape { slots: Length, line_words: Length }
 
 pub fn Shape.line_of(self, address: Address) -> Size { address / @line_words }
 pub fn Shape.slot_of(self, line: Size) -> Size { line % @slots }
+pub fn Shape.words(self) -> Size { @slots * @line_words }
 
 // A node's fetch from the cache.
 pub data Access { node: Size, line: Size, slot: Size }

@@ -4,12 +4,12 @@ import ./filling { is_filled }
 import ./image { Image, Length }
 import ./isa { memory_words }
 import ./paths { misses_during_runs }
-import ./relocation { is_same_program }
+import ./relocation { gaps_grow_by_less, is_same_program }
 import ./replay { Replay }
 import ./survey { Question, Survey }
 
-// A gap of `words` before a routine, and the weighted count of possible misses once it's there.
-pub data Move { routine: Size, words: Size, misses: Int }
+// The net change to the gap before a routine, and the weighted count of possible misses after it.
+pub data Move { routine: Size, words: Int, misses: Int }
 
 pub type Plan {
   pub readonly original: Image,
@@ -23,6 +23,7 @@ pub type Plan {
   claim @image.padding() <= @allowance
   claim @image.code.size - @image.padding() == @original.code.size - @original.padding()
   claim is_same_program(@original, @image)
+  claim gaps_grow_by_less(@original, @image, @question.shape.words())
   claim @survey.total() == weighted_misses(@image, @question)
 
   // The user never gets a layout that's changed, and no better than the one they had.
@@ -84,17 +85,27 @@ pub fn Plan.room(self) -> Size {
   min(@allowance - @image.padding(), @image.spare_words())
 }
 
-// Puts a gap before a routine if there's room, and if that lowers the count. Returns whether it
-// did. The count is worked out afresh from the padded image, and not taken from whoever proposed
-// it.
+// What a move of `words` does to the gap before a routine. A whole cache of padding brings every
+// line back to its slot, so that much comes off whenever this plan's moves there add up to it.
+pub fn Plan.net_change(self, routine: Size, words: Size) -> Int {
+  require routine < @image.routines.size
+  claim (words - result) % @question.shape.words() == 0
+
+  added = @image.gap_before(routine) - @original.gap_before(routine)
+  (added + words) % @question.shape.words() - added
+}
+
+// Moves a routine by `words` if there's room for them, and if the net change lowers the count.
+// Returns whether it did. The count is worked out afresh from the padded image, and not taken from
+// whoever proposed it.
 pub fn Plan.try_move(edit self, routine: Size, words: Size) -> Bool {
   require routine < @image.routines.size
   claim result
     == (words <= (old self).room()
-      and weighted_misses((old @image).with_gap(routine, words), @question)
+      and weighted_misses((old self).image_after(routine, words), @question)
         < weighted_misses(old @image, @question))
   claim if result {
-    @image == (old @image).with_gap(routine, words)
+    @image == (old self).image_after(routine, words)
   } else {
     identical(self, old self)
   }
@@ -102,14 +113,18 @@ pub fn Plan.try_move(edit self, routine: Size, words: Size) -> Bool {
   claim @continues(old self)
 
   if words > @room() { return false }
-  padded = @image.with_gap(routine, words)
+  padded = @image_after(routine, words)
   found = Survey.new(padded, @question)
   if found.total() >= @survey.total() { return false }
 
-  @moves.push(Move { routine, words, misses: found.total() })
+  @moves.push(Move { routine, words: @net_change(routine, words), misses: found.total() })
   @image = padded
   @survey = found
   true
+}
+
+fn Plan.image_after(self, routine: Size, words: Size) -> Image {
+  @image.with_gap(routine, @net_change(routine, words))
 }
 
 // Lowers the allowance to the largest that makes whole pages, so that any moves will leave room for

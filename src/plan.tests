@@ -45,6 +45,15 @@ test "the gaps that an image already has count against the allowance" {
   expect Plan.new(padded, question, 9).room() == 1
 }
 
+test "the cache's size comes off a move and goes back to the allowance, but an old gap stays" {
+  had = each(0, 8, 16)
+  var plan = Plan.new(rivals().with_gap(3, had), question, had + 14)
+  expect plan.net_change(3, 7) == 7 and plan.try_move(3, 10)
+  expect [5, 6, 7].map(words => plan.net_change(3, words)) == [5, -2, -1]
+  expect plan.moves == [Move { routine: 3, words: 2, misses: 4 }]
+  expect plan.image == rivals().with_gap(3, had + 2) and plan.room() == 12
+}
+
 test "a fill follows the moves, and isn't one" {
   var plan = Plan.new(rivals(), question, 100)
   expect plan.try_move(3, 2)

@@ -126,12 +126,16 @@ fn best_gap(plan: Plan, routine: Size, round: Round, price: Int) -> Size? {
   if best.lines == 0 { none } else { best.lines }
 }
 
+// It's the net change that's weighed, since closing a gap can let two routines share a line again.
 fn trial(plan: Plan, routine: Size, lines: Size, price: Int) -> Trial {
-  gain = plan.survey.total() - misses_with_gap(plan, routine, lines)
+  line_words = plan.question.shape.line_words
+  net_lines = plan.net_change(routine, lines * line_words) / line_words
+  gain = plan.survey.total() - misses_with_gap(plan, routine, net_lines)
   Trial { lines, profit: gain - price * lines }
 }
 
-fn misses_with_gap(plan: Plan, routine: Size, lines: Size) -> Int {
+// `lines` is negative to narrow a gap.
+fn misses_with_gap(plan: Plan, routine: Size, lines: Int) -> Int {
   shape = plan.question.shape
   match plan.survey {
     :estimated(estimate) => estimate_with_gap(estimate, shape, routine, lines)
@@ -139,7 +143,7 @@ fn misses_with_gap(plan: Plan, routine: Size, lines: Size) -> Int {
   }
 }
 
-fn estimate_with_gap(estimate: Estimate, shape: Shape, routine: Size, lines: Size) -> Int {
+fn estimate_with_gap(estimate: Estimate, shape: Shape, routine: Size, lines: Int) -> Int {
   flow = estimate.flow
   var accesses = estimate.accesses.map(access => {
     if flow.nodes[access.node].procedure < routine { return access }
@@ -152,12 +156,12 @@ fn estimate_with_gap(estimate: Estimate, shape: Shape, routine: Size, lines: Siz
 }
 
 // The gap goes before the address `cut`. This is where a search on traffic spends its time, so it
-// divides in 32 bits.
-fn replay_with_gap(replay: Replay, shape: Shape, cut: Address, lines: Size) -> Int {
-  (line_words, slots, shift) = (u32(shape.line_words), u32(shape.slots), u32(lines))
+// divides in 32 bits, with the shift in two's complement.
+fn replay_with_gap(replay: Replay, shape: Shape, cut: Address, lines: Int) -> Int {
+  (line_words, slots, shift) = (u32(shape.line_words), u32(shape.slots), u32.wrap(lines))
   var cached = List.filled(shape.slots, u32.max_value()), total = 0
   for crossing in replay.crossings {
-    line = crossing.address / line_words + if crossing.address >= cut { shift } else { 0 }
+    line = (crossing.address / line_words) +% if crossing.address >= cut { shift } else { 0 }
     is_miss = replace(edit cached[line % slots], line) != line
     total += Int(is_miss & crossing.is_in_run)
   }

@@ -102,6 +102,8 @@ test "a gap is weighed as its image would be" (seed: u64, is_recursive: Bool) {
   plan = Plan.new(program, question, program.padding())
   padded = program.with_gap(routine, lines * shape.line_words)
   expect misses_with_gap(plan, routine, lines) == Survey.new(padded, plan.question).total()
+  expect misses_with_gap(Plan.new(padded, question, padded.padding()), routine, -lines)
+    == plan.survey.total()
 }
 
 test "a gap is weighed as its image would be replayed" (seed: u64) {
@@ -115,6 +117,24 @@ test "a gap is weighed as its image would be replayed" (seed: u64) {
     lines = rng.below(10)
     padded = program.with_gap(routine, lines * shape.line_words)
     expect misses_with_gap(plan, routine, lines) == Survey.new(padded, question).total()
+    expect misses_with_gap(Plan.new(padded, question, padded.padding()), routine, -lines)
+      == plan.survey.total()
+  }
+}
+
+test "a further move is weighed as the image that results, even if it closes the gap" (seed: u64) {
+  set_time_limit(120s)
+  var rng = random.new(seed)
+  (program, shape) = (counted_program(edit rng), random_shape(edit rng))
+  var plan = plan_for(program, shape, 1000)
+  _ = improve(edit plan, 1)
+  [first] = plan.moves else return
+
+  for lines in 1..shape.slots {
+    var words = first.words + lines * shape.line_words
+    if words >= shape.slots * shape.line_words { words -= shape.slots * shape.line_words }
+    left = Survey.new(program.with_gap(first.routine, words), plan.question).total()
+    expect trial(plan, first.routine, lines, 0).profit == first.misses - left
   }
 }
 
