@@ -58,8 +58,8 @@ don't count. Code that only runs before the first run or after the last is neith
 named.
 
 That count is an estimate, which takes each loop and each recursion to run ten times whenever it's
-entered. It can be far too low, as for a routine that calls itself twice (63 for a real 4,093), and a
-layout with a lower count can still miss more in a real run. NOTES.md has the finer rules.
+entered. It can be far too low, as for a routine that calls itself twice (63 for a real 4,093), and
+a layout with a lower count can still miss more in a real run. NOTES.md has the finer rules.
 
 ### Which runs the estimate bounds
 No line really misses more than its count during up to ten runs in a row of the critical routine,
@@ -69,13 +69,14 @@ whatever runs between them, if each of those runs keeps to both of these:
   routine's instructions that all lead to each other by its own jumps, stepping over calls. Its
   start is where it's entered. Entering it begins a pass, and so does each step back to its start,
   so jumps back to the same place share their ten. Any loop that's left without those steps is
-  nested, and has its own ten. Each call of a routine, even a recursive one, enters its loops afresh.
+  nested, and has its own ten. Each call of a routine, even a recursive one, enters its loops
+  afresh.
 - **A recursion's start is called at most ten times in all each time the recursion is entered,**
-  counting the call that enters, and not just ten deep. A recursion is a largest set of routines that
-  all lead to each other by calls, where a table is a routine that calls its entries. It's entered
-  by a call from outside the set, or by the beginning of a run, and its start is the routine where
-  that happens. Any recursion that's left without the calls back to the start is nested, and has its
-  own ten. A call counts toward its recursion's latest entry that hasn't returned.
+  counting the call that enters, and not just ten deep. A recursion is a largest set of routines
+  that all lead to each other by calls, where a table is a routine that calls its entries. It's
+  entered by a call from outside the set, or by the beginning of a run, and its start is the routine
+  where that happens. Any recursion that's left without the calls back to the start is nested, and
+  has its own ten. A call counts toward its recursion's latest entry that hasn't returned.
 
 If the critical path has several ways into a loop or a recursion, the runs have to keep to this
 whichever is taken as the start. No fetch weighs more than a billion, so a line's count is only a
