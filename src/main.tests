@@ -994,3 +994,75 @@ test "a move that would bring a gap to the cache's size has that much taken off"
       """)
   })
 }
+
+// Adds a loop that calls three routines, which all share one of 8 slots of 8 bytes.
+fn with_three_rivals(scene: fn()) {
+  with_tool(() => {
+    make_image("three", [
+      "routine main|nop|again:|call decode|call check|call send|jnz r1, again|halt",
+      idle("decode", 2),
+      idle("spare1", 14),
+      idle("check", 2),
+      idle("spare2", 14),
+      idle("send", 2),
+    ])
+
+    scene()
+  })
+}
+
+test "state shows only the last rival that a loop called" with scenarios {
+  with_three_rivals(() => {
+    expect run_command("state three.img decode --slots 8 --line-size 8") == printed("""
+      Before the fetch of 0x00018 (decode):
+      slot  cached  line     routines
+         0  must    0x00000  main
+         1  may     0x00008  main
+         2  may     0x00010  main
+         3  may     0x00098  send
+      """)
+    expect run_command("state three.img 0x24 --slots 8 --line-size 8")
+      == printed("0x00024 (spare1+4) is never fetched.")
+  })
+}
+
+test "pad says when it ran out of tries" with scenarios {
+  with_three_rivals(() => {
+    command = "pad three.img --slots 8 --line-size 8 --allowance 64 --tries 1 -o hurried.img"
+    expect run_command(command) == printed("""
+      gap  before  final address  misses left
+        8  check   0x00060                 24
+      The search ran out of tries. It may find more with a larger --tries.
+
+                                before  after
+      weighted possible misses      33     24
+      conflicts                      3      1
+      bytes of padding               0      8
+
+      weight  conflict
+          18  check and send evict each other
+      """)
+  })
+}
+
+test "pad refuses over the image's gaps first, then its traffic, and then its fill" with scenarios {
+  with_feed(() => {
+    expect run_command("pad {feed} --traffic day.txt --allowance 32 -o padded.img").exit_code == 0
+    command = "pad {feed.replace("feed", "padded")} --traffic day.txt --page 64 -o none.img"
+    expect run_command("{command} --allowance 31 --steps 2")
+      == refused("the image's 32 bytes of padding are already over the allowance")
+    expect run_command("{command} --allowance 47 --steps 2")
+      == refused("the traffic began no run of the critical routine before --steps ran out")
+    expect run_command("{command} --allowance 47")
+      == refused("filling the last page would make 48 bytes of padding, over the allowance")
+    expect read_file_bytes("none.img") is none
+  })
+}
+
+test "a mistake's line is counted through any mix of line endings" with scenarios {
+  with_tool(() => {
+    write_file("b.s", "routine main\r\n  nop ; wait\r\r  jump nowhere\n  halt\n")
+    expect run_command("assemble b.s -o b.img")
+      == refused("b.s: line 4: this routine has no label named nowhere")
+  })
+}
