@@ -7,7 +7,7 @@ import ./batch { Shape }
 import ./cache
 import ./filling { is_filled }
 import ./flow { Flow }
-import ./image { Image, Length }
+import ./image { Image }
 import ./image_file
 import ./isa { Address, memory_words, word_bytes }
 import ./plan { OverAllowance, Plan, weighted_misses }
@@ -169,12 +169,36 @@ fn analyze(program: Image, geometry: Cache, focus: Focus, options: Analyze) -> T
   ])
 }
 
-// The fill is padding too, so the allowance has to cover it.
-fn fill_refusal(program: Image, page_words: Length) -> Refusal {
-  bytes = (program.padding() + program.fill_needed(page_words)) * word_bytes
-  Refusal {
-    message: "filling the last page would make {bytes} bytes of padding, over the allowance",
+fn allowance_refusal(over: OverAllowance) -> Refusal {
+  message = match over {
+    :own_gaps(words) => {
+      "the image's {words * word_bytes} bytes of padding are already over the allowance"
+    }
+    :with_fill(words) => {
+      "filling the last page would make {words * word_bytes} bytes of padding, over the allowance"
+    }
   }
+
+  Refusal { message }
+}
+
+// Returns a plan with no moves yet, unless there's a reason not to search for any.
+fn start_plan(program: Image, question: Question, options: Pad) -> Plan {
+  claim if succeeds {
+    result.original == program
+      and result.question == question
+      and result.allowance * word_bytes <= options.allowance
+      and result.page.map(words => words * word_bytes) == options.page
+      and result.fill == 0
+      and has_room_for_fill(program, options)
+  }
+
+  claim if fails OverAllowance(_) { not has_room_for_fill(program, options) }
+
+  var layout = Plan.new(program, question, options.allowance / word_bytes)
+  check_has_run(layout.survey)
+  if options.page is some(bytes) { layout.reserve_fill(bytes / word_bytes) }
+  layout
 }
 
 // Whether the allowance covers the image's own padding, and its fill if nothing were moved.
@@ -216,8 +240,8 @@ fn pad(file: cli.File, geometry: Cache, focus: Focus, options: Pad, out: Path) -
     last load_image returned loaded and has_room_for_fill(loaded, options)
   }
 
-  // That's the only refusal over the fill, and there's none of any kind after the search.
-  claim before fill_refusal {
+  // That's the only refusal over the allowance, and there's none of any kind after the search.
+  claim before allowance_refusal {
     last load_image returned loaded and not has_room_for_fill(loaded, options)
   }
 
@@ -229,24 +253,19 @@ fn pad(file: cli.File, geometry: Cache, focus: Focus, options: Pad, out: Path) -
   if focus.traffic is some(capture) { check_distinct(capture.path(), out, "traffic") }
   program = load_image(file)
   question = question_for(program, geometry, focus)
-  var layout = Plan.new(program, question, options.allowance / word_bytes) catch OverAllowance(_) {
-    bytes = program.padding() * word_bytes
-    fail Refusal { message: "the image's {bytes} bytes of padding are already over the allowance" }
+  var layout = start_plan(program, question, options) catch OverAllowance(over) {
+    fail allowance_refusal(over)
   }
-
-  check_has_run(layout.survey)
-  page = options.page.map(bytes => Length(bytes / word_bytes))
-  if page is some(words) and not layout.reserve_fill(words) { fail fill_refusal(program, words) }
 
   before = Totals.of(layout)
   ending = search.improve(edit layout, options.tries)
-  if page is some(words) { layout.fill_last_page(words) }
+  layout.fill_last_page()
   save_image(out, layout.image)
 
   after = Totals.of(layout)
   report.paragraphs([
     report.coverage(layout.image, question, layout.survey.replay()),
-    report.moves(layout, ending) + report.fill(layout, options.page),
+    report.moves(layout, ending) + report.fill(layout),
     report.comparison(before, after),
     report.conflict_table(layout.image, after.conflicts, focus.top),
   ])

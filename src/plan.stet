@@ -11,10 +11,14 @@ import ./survey { Question, Survey }
 // The net change to the gap before a routine, and the weighted count of possible misses after it.
 pub data Move { routine: Size, words: Int, misses: Int }
 
+// The size of a flash page.
+pub type PageWords = Length where it.is_power_of_two()
+
 pub type Plan {
   pub readonly original: Image,
   pub readonly question: Question,
-  pub readonly allowance: Size,  // In words.
+  pub readonly allowance: Size,   // In words.
+  pub readonly page: PageWords?,  // This is none unless the code has to end up as whole pages.
   pub readonly image: Image,
   pub readonly survey: Survey,  // Of `image`.
   pub readonly moves: List<Move>,
@@ -25,6 +29,11 @@ pub type Plan {
   claim is_same_program(@original, @image)
   claim gaps_grow_by_less(@original, @image, @question.shape.words())
   claim @survey.total() == weighted_misses(@image, @question)
+
+  // Spending all of the allowance would make whole pages, so any moves leave room for the fill.
+  claim if @page is some(page) {
+    (@original.code.size - @original.padding() + @allowance) % page == 0
+  }
 
   // The user never gets a layout that's changed, and no better than the one they had.
   claim if @moves.is_empty() {
@@ -50,8 +59,8 @@ pub fn weighted_misses(program: Image, question: Question) -> Int {
   Survey.new(program, question).total()
 }
 
-// The image's own gaps are already more than the allowance.
-pub data OverAllowance {}
+// What doesn't fit, with the least allowance that would do, in words.
+pub type OverAllowance = own_gaps(Size) | with_fill(Size)
 
 pub fn Plan.new(program: Image, question: Question, allowance: Size) -> Plan fails OverAllowance {
   claim fails == (program.padding() > allowance)
@@ -59,12 +68,22 @@ pub fn Plan.new(program: Image, question: Question, allowance: Size) -> Plan fai
     result.original == program
       and result.question == question
       and result.allowance == allowance
+      and result.page is none
       and result.fill == 0
   }
 
-  if program.padding() > allowance { fail OverAllowance {} }
+  if program.padding() > allowance { fail :own_gaps(program.padding()) }
   found = Survey.new(program, question)
-  Plan { original: program, question, allowance, image: program, survey: found, moves: [], fill: 0 }
+  Plan {
+    original: program,
+    question,
+    allowance,
+    page: none,
+    image: program,
+    survey: found,
+    moves: [],
+    fill: 0,
+  }
 }
 
 // Whether only the layout differs.
@@ -72,6 +91,7 @@ pub spec fn Plan.continues(self, earlier: Plan) -> Bool {
   @original == earlier.original
     and @question == earlier.question
     and @allowance == earlier.allowance
+    and @page == earlier.page
     and @fill == earlier.fill
 }
 
@@ -127,34 +147,36 @@ fn Plan.image_after(self, routine: Size, words: Size) -> Image {
   @image.with_gap(routine, @net_change(routine, words))
 }
 
-// Lowers the allowance to the largest that makes whole pages, so that any moves will leave room for
-// the fill. Returns false if there's no room for it even now.
-pub fn Plan.reserve_fill(edit self, page_words: Length) -> Bool {
-  claim result == (@image.padding() + @image.fill_needed(page_words) <= old @allowance)
-  claim identical(self, Plan { ..old self, allowance: @allowance })
-  claim if result {
-    (@image.code.size - @image.padding() + @allowance) % page_words == 0
-      and old @allowance - page_words < @allowance <= old @allowance
+// Asks for whole pages, and lowers the allowance to the largest that makes them.
+pub fn Plan.reserve_fill(edit self, page: PageWords) fails OverAllowance {
+  claim fails == (@image.padding() + @image.fill_needed(page) > old @allowance)
+  claim if succeeds {
+    identical(self, Plan { ..old self, allowance: @allowance, page })
+      and old @allowance - page < @allowance <= old @allowance
   } else {
-    @allowance == old @allowance
+    identical(self, old self)
   }
 
-  least = @image.padding() + @image.fill_needed(page_words)
-  if least > @allowance { return false }
-  @allowance = least + (@allowance - least).round_down(page_words)
-  true
+  least = @image.padding() + @image.fill_needed(page)
+  if least > @allowance { fail :with_fill(least) }
+  @allowance = least + (@allowance - least).round_down(page)
+  @page = page
 }
 
-// Makes the code a whole number of pages. A later move would undo that, so this comes last.
-pub fn Plan.fill_last_page(edit self, page_words: Length) {
-  proved require @image.fill_needed(page_words) <= @room()
-  claim is_filled(old @image, @image)
-    and @image.code.size % page_words == 0
-    and @image.code.size - (old @image).code.size == @fill - old @fill
-    and @fill - old @fill < page_words
-    and weighted_misses(@image, @question) == weighted_misses(old @image, @question)
+// Makes the code a whole number of pages, if they were asked for. A later move would undo that, so
+// this comes last.
+pub fn Plan.fill_last_page(edit self) {
+  claim if old @page is some(page) {
+    is_filled(old @image, @image)
+      and @image.code.size % page == 0
+      and @image.code.size - (old @image).code.size == @fill - old @fill
+      and @fill - old @fill < page
+      and weighted_misses(@image, @question) == weighted_misses(old @image, @question)
+  } else {
+    identical(self, old self)
+  }
 
-  words = @image.fill_needed(page_words)
+  words = @image.fill_needed(@page else return)
   filled = @image.with_fill(words)
 
   // That an estimate ignores the fill isn't proved, so the count is worked out afresh here too.

@@ -41,7 +41,7 @@ test "a move is dropped if it would go past the end of memory" {
 
 test "the gaps that an image already has count against the allowance" {
   padded = rivals().with_gap(0, 8)
-  expect Plan.new(padded, question, 7) fails OverAllowance {}
+  expect Plan.new(padded, question, 7) fails :own_gaps(8)
   expect Plan.new(padded, question, 9).room() == 1
 }
 
@@ -56,8 +56,9 @@ test "the cache's size comes off a move and goes back to the allowance, but an o
 
 test "a fill follows the moves, and isn't one" {
   var plan = Plan.new(rivals(), question, 100)
+  plan.reserve_fill(32)
   expect plan.try_move(3, 2)
-  plan.fill_last_page(32)
+  plan.fill_last_page()
   expect plan.image == rivals().with_gap(3, 2).with_fill(16) and plan.fill == 16
   expect plan.moves.size == 1 and plan.survey.total() == 4
 }
@@ -66,8 +67,13 @@ test "a fill shares the allowance with the moves, and with the gaps that the ima
   allowance = each(17, 18)
   var plan = Plan.new(rivals().with_gap(0, 8), question, allowance)
   expect plan.try_move(3, 2)
-  expect plan.reserve_fill(32) == (allowance == 18)
-  if allowance == 18 { plan.fill_last_page(32) }
+  if allowance == 18 {
+    plan.reserve_fill(32)
+  } else {
+    expect plan.reserve_fill(32) fails :with_fill(18)
+  }
+
+  plan.fill_last_page()
   expect (plan.image.code.size, plan.fill) == if allowance == 18 { (32, 8) } else { (24, 0) }
 }
 
@@ -75,14 +81,14 @@ test "a move can't begin a page that the allowance couldn't fill" {
   // The code is already whole pages, and the move would need 2 words of the next 16.
   allowance = each(2, 17, 18)
   var plan = Plan.new(rivals().with_fill(2), question, allowance)
-  expect plan.reserve_fill(16) and plan.room() == if allowance == 18 { 16 } else { 0 }
+  plan.reserve_fill(16)
+  expect plan.room() == if allowance == 18 { 16 } else { 0 }
   expect plan.try_move(3, 2) == (allowance == 18)
 }
 
 test "code that's already whole pages needs no allowance" {
   var plan = Plan.new(rivals(), question, 0)
-  page_words = each(1, 2)
-  expect plan.reserve_fill(page_words)
-  plan.fill_last_page(page_words)
+  plan.reserve_fill(each(1, 2))
+  plan.fill_last_page()
   expect plan.image == rivals() and plan.fill == 0
 }

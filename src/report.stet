@@ -210,10 +210,10 @@ pub fn moves(layout: Plan, ending: Ending) -> Text {
   unicode.format_table(rows, [:right, :left, :left, :right]) + reason
 }
 
-// What was added to make whole pages of `page` bytes, if that was asked for.
-pub fn fill(layout: Plan, page: Int?) -> Text {
-  page_bytes = page else return ""
-  pages = layout.image.code.size * word_bytes / page_bytes
+// What was added to make whole pages, if they were asked for.
+pub fn fill(layout: Plan) -> Text {
+  page = layout.page else return ""
+  pages = layout.image.code.size / page
   "Filled {(layout.fill * word_bytes).with_commas()} bytes to make {pages.with_noun("page")}.\n"
 }
 
