@@ -92,6 +92,11 @@ fn check_distinct(input: Path, output: Path, kind: Str = "input") {
   if io.is_same_file(input, output) { fail Refusal { message: "--out is the {kind} file" } }
 }
 
+fn check_out_is_no_input(file: cli.File, focus: Focus, output: Path) {
+  check_distinct(file.path(), output)
+  if focus.traffic is some(capture) { check_distinct(capture.path(), output, "traffic") }
+}
+
 fn load_image(file: cli.File) -> Image {
   image_file.decode(io.read(file.path())) catch image_file.Damage(damage) {
     fail Refusal { message: "{file.text()}: {damage}" }
@@ -249,8 +254,7 @@ fn pad(file: cli.File, geometry: Cache, focus: Focus, options: Pad, out: Path) -
 
   claim never uses files except [files.read, save_image]
 
-  check_distinct(file.path(), out)
-  if focus.traffic is some(capture) { check_distinct(capture.path(), out, "traffic") }
+  check_out_is_no_input(file, focus, out)
   program = load_image(file)
   question = question_for(program, geometry, focus)
   var layout = start_plan(program, question, options) catch OverAllowance(over) {
@@ -261,14 +265,7 @@ fn pad(file: cli.File, geometry: Cache, focus: Focus, options: Pad, out: Path) -
   ending = search.improve(edit layout, options.tries)
   layout.fill_last_page()
   save_image(out, layout.image)
-
-  after = Totals.of(layout)
-  report.paragraphs([
-    report.coverage(layout.image, question, layout.survey.replay()),
-    report.moves(layout, ending) + report.fill(layout),
-    report.comparison(before, after),
-    report.conflict_table(layout.image, after.conflicts, focus.top),
-  ])
+  report.padded_layout(layout, before, ending, focus.top)
 }
 
 // A place is an address or a routine's name, with an optional offset, as in 0x40 or crc+12.

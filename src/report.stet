@@ -187,8 +187,19 @@ fn conflict_text(program: Image, conflict: Conflict) -> Text {
   "{first} and {second} evict each other"
 }
 
+// All that `pad` prints. `before` is from the plan before it had any moves.
+pub fn padded_layout(layout: Plan, before: Totals, ending: Ending, top: Int) -> Text {
+  after = Totals.of(layout)
+  paragraphs([
+    coverage(layout.image, layout.question, layout.survey.replay()),
+    moves(layout, ending) + fill(layout),
+    comparison(before, after),
+    conflict_table(layout.image, after.conflicts, top),
+  ])
+}
+
 // The moves in the order that they were kept, and why there were no more.
-pub fn moves(layout: Plan, ending: Ending) -> Text {
+fn moves(layout: Plan, ending: Ending) -> Text {
   reason = match ending {
     :no_move_helps => "No further gap was found that helps.\n"
     :no_room => "There's no room for another line of padding.\n"
@@ -211,7 +222,7 @@ pub fn moves(layout: Plan, ending: Ending) -> Text {
 }
 
 // What was added to make whole pages, if they were asked for.
-pub fn fill(layout: Plan) -> Text {
+fn fill(layout: Plan) -> Text {
   page = layout.page else return ""
   pages = layout.image.code.size / page
   "Filled {(layout.fill * word_bytes).with_commas()} bytes to make {pages.with_noun("page")}.\n"
@@ -229,7 +240,7 @@ pub fn Totals.of(layout: Plan) -> Totals {
   }
 }
 
-pub fn comparison(before: Totals, after: Totals) -> Text {
+fn comparison(before: Totals, after: Totals) -> Text {
   var rows: List<List<Text>> = [["", "before", "after"]]
   rows.push(compared("weighted possible misses", before.misses, after.misses))
   if (before.worst_run, after.worst_run) is (some(was), some(now)) {
