@@ -161,17 +161,12 @@ fn analyze(program: Image, geometry: Cache, focus: Focus, options: Analyze) -> T
   check_has_run(found)
   verdicts = cache.classify(program, question.shape)
   fetches = if options.listing {
-    report.listing(program, question.shape, verdicts, found.replay())
+    report.listing(program, question.shape, verdicts)
   } else {
-    report.verdict_table(program, verdicts, found.replay())
+    report.verdict_table(program, verdicts)
   }
 
-  report.paragraphs([
-    fetches,
-    report.coverage(program, question, found.replay()),
-    report.critical_path(program, question.critical, found) + report.spread(found.replay()),
-    report.conflict_table(program, found.conflicts(), focus.top),
-  ])
+  report.analysis(program, question, found, fetches, focus.top)
 }
 
 fn allowance_refusal(over: OverAllowance) -> Refusal {

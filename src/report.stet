@@ -1,20 +1,46 @@
 // The text that the commands print. Addresses and sizes are in bytes.
-import unicode
+import unicode { Align }
 import ./batch { Shape }
 import ./cache { Resident, Verdict }
 import ./conflicts { Conflict }
-import ./critical { procedures_on_path }
-import ./flow { Flow }
-import ./image { Image }
+import ./image { Image, Routine }
 import ./isa { Address, address_text, word_bytes }
 import ./machine { Stop }
 import ./plan { Plan }
 import ./replay { Replay }
 import ./search { Ending }
-import ./survey { Question, Survey }
+import ./survey { Question, Survey, routines_not_run }
 
-// Puts a blank line between the parts of a report. Those about a replay are empty if there's none.
-pub fn paragraphs(parts: [Text]) -> Text { parts.filter(part => not part.is_empty()).join("\n") }
+// Puts a blank line between the parts of a report.
+fn paragraphs(parts: [Text]) -> Text { parts.join("\n") }
+
+// All that `analyze` prints. `fetches` is from `verdict_table` or `listing`.
+pub fn analysis(
+  program: Image,
+  question: Question,
+  found: Survey,
+  take fetches: FetchTable,
+  top: Int,
+) -> Text {
+  name = program.routines[question.critical].name
+  conflicts = conflict_table(program, found.conflicts(), top)
+  match found {
+    :estimated(estimate) => {
+      runs = if estimate.path.runs > 1 { " ({estimate.path.runs} runs)" } else { "" }
+      paragraphs([fetches.text(), critical_path(name + runs, found.total()), conflicts])
+    }
+    :replayed(replay) => {
+      runs = " ({replay.by_run.size.with_noun("run")} replayed)"
+      fetches.add_counts(replay)
+      paragraphs([
+        fetches.text(),
+        coverage(replay, routines_not_run(program, question, replay)),
+        critical_path(name + runs, found.total()) + spread(replay.by_run),
+        conflicts,
+      ])
+    }
+  }
+}
 
 // Names an address by its routine, as in `crc+12`.
 fn place_text(program: Image, address: Address) -> Text {
@@ -37,31 +63,51 @@ fn instruction_text(program: Image, address: Address) -> Text {
   if operands.is_empty() { opcode.mnemonic } else { "{opcode.mnemonic} {operands.join(", ")}" }
 }
 
+// The first row is the headings. Each later one is about the addresses `start..end` of its span.
+pub type FetchTable {
+  rows: List<List<Text>>,
+  alignments: List<Align>,
+  spans: List<(Size, Size)> = [],
+}
+
+fn FetchTable.add_row(edit self, start: Size, end: Size, take cells: List<Text>) {
+  @rows.push(cells)
+  @spans.push((start, end))
+}
+
+// Adds columns for how often each row's addresses were fetched, and how often they missed.
+fn FetchTable.add_counts(edit self, replay: Replay) {
+  @add_column("fetches", replay.fetches)
+  @add_column("misses", replay.misses)
+}
+
+fn FetchTable.add_column(edit self, heading: Str, by_address: [Int]) {
+  @rows[0].push(heading)
+  @alignments.push(:right)
+  for index, (start, end) in @spans {
+    @rows[index + 1].push(by_address[start..end].sum().with_commas())
+  }
+}
+
+fn FetchTable.text(self) -> Text { unicode.format_table(@rows, @alignments) }
+
 // How many of each routine's instructions got each verdict.
-pub fn verdict_table(program: Image, verdicts: [Verdict], replay: read Replay?) -> Text {
-  var rows: List<List<Text>> = [["routine", "address"]]
-  rows[0].append(Verdict.all.map(verdict => copy verdict.label) + replay_headings(replay))
+pub fn verdict_table(program: Image, verdicts: [Verdict]) -> FetchTable {
+  headings: List<Text> = ["routine", "address"]
+  var fetches = FetchTable {
+    rows: [headings + Verdict.all.map(verdict => copy verdict.label)],
+    alignments: [:left, :left, :right, :right, :right, :right],
+  }
+
   for routine in program.routines {
     row: List<Text> = [routine.name, address_text(routine.start)]
     (start, end) = (routine.start, routine.end())
-    rows.push(row + verdict_counts(verdicts[start..end], 0) + replay_counts(replay, start, end))
+    fetches.add_row(start, end, row + verdict_counts(verdicts[start..end], 0))
   }
 
   totals: List<Text> = ["total", ""]
-  rows.push(
-    totals + verdict_counts(verdicts, program.padding()) + replay_counts(replay, 0, verdicts.size)
-  )
-  unicode.format_table(rows, [:left, :left, :right, :right, :right, :right, :right, :right])
-}
-
-fn replay_headings(replay: read Replay?) -> List<Text> {
-  if replay is none { [] } else { ["fetches", "misses"] }
-}
-
-// The cells under those headings, for the addresses `start..end`.
-fn replay_counts(replay: read Replay?, start: Size, end: Size) -> List<Text> {
-  found = replay else return []
-  [found.fetches[start..end].sum().with_commas(), found.misses[start..end].sum().with_commas()]
+  fetches.add_row(0, verdicts.size, totals + verdict_counts(verdicts, program.padding()))
+  fetches
 }
 
 // Padding is never fetched, but isn't counted, since it isn't instructions.
@@ -72,24 +118,25 @@ fn verdict_counts(verdicts: [Verdict], padding: Size) -> List<Text> {
   })
 }
 
-pub fn listing(program: Image, shape: Shape, verdicts: [Verdict], replay: read Replay?) -> Text {
-  var rows: List<List<Text>> = [["address", "place", "slot", "instruction", "fetch"]]
-  rows[0].append(replay_headings(replay))
+pub fn listing(program: Image, shape: Shape, verdicts: [Verdict]) -> FetchTable {
+  var fetches = FetchTable {
+    rows: [["address", "place", "slot", "instruction", "fetch"]],
+    alignments: [:left, :left, :right, :left, :left],
+  }
+
   for routine in program.routines {
     for address in routine.start..routine.end() {
-      row: List<Text> = [
+      fetches.add_row(address, address + 1, [
         address_text(address),
         place_text(program, address),
         "{shape.slot_of(shape.line_of(address))}",
         instruction_text(program, address),
         verdicts[address].label,
-      ]
-
-      rows.push(row + replay_counts(replay, address, address + 1))
+      ])
     }
   }
 
-  unicode.format_table(rows, [:left, :left, :right, :left, :left, :right, :right])
+  fetches
 }
 
 // What must and may be cached before the fetch of an address, with a row for each line.
@@ -123,34 +170,21 @@ pub fn stop_text(stop: Stop?) -> Text {
 }
 
 // How far a replay went, and which of the critical path's routines it leaves with no weight.
-pub fn coverage(program: Image, question: Question, replay: read Replay?) -> Text {
-  found = replay else return ""
-  is_on_path = procedures_on_path(Flow.new(program, question.shape.line_words), question.critical)
-  var names = List<Text>()
-  for index, routine in program.routines {
-    if is_on_path[index] and not found.was_run[index] { names.push(routine.name) }
-  }
-
-  "Replayed {found.fetches.sum().with_noun("fetch", "fetches")}, until {stop_text(found.stop)}.\n"
+fn coverage(replay: Replay, not_run: [Routine]) -> Text {
+  names = not_run.map(routine => routine.name)
+  "Replayed {replay.fetches.sum().with_noun("fetch", "fetches")}, until {stop_text(replay.stop)}.\n"
     + if names.is_empty() { "" } else { "Not run by this traffic: {names.join(", ")}\n" }
 }
 
-pub fn critical_path(program: Image, critical: Size, found: Survey) -> Text {
-  runs = match found {
-    :estimated(estimate) => if estimate.path.runs > 1 { " ({estimate.path.runs} runs)" } else { "" }
-    :replayed(replay) => " ({replay.by_run.size.with_noun("run")} replayed)"
-  }
-
-  "Critical path: {program.routines[critical].name}{runs}\n"
-    + "Weighted possible misses: {found.total().with_commas()}\n"
+fn critical_path(subject: Str, total: Int) -> Text {
+  "Critical path: {subject}\nWeighted possible misses: {total.with_commas()}\n"
 }
 
 // How the misses are spread over a replay's runs. It has to have at least one.
-pub fn spread(replay: read Replay?) -> Text {
-  found = replay else return ""
-  sorted = found.by_run.sorted()
+fn spread(by_run: [Int]) -> Text {
+  sorted = by_run.sorted()
   (median, high, worst) = (percentile(sorted, 50), percentile(sorted, 99), percentile(sorted, 100))
-  first_worst = found.by_run.find(worst) else panic("the worst run is one of the runs")
+  first_worst = by_run.find(worst) else panic("the worst run is one of the runs")
   "Misses in a run: median {median.with_commas()}, 99th percentile {high.with_commas()}, "
     + "worst {worst.with_commas()} (run {(first_worst + 1).with_commas()})\n"
 }
@@ -161,7 +195,7 @@ fn percentile(sorted: [Int], percent: Int) -> Int {
 }
 
 // Names the `top` heaviest conflicts.
-pub fn conflict_table(program: Image, conflicts: [Conflict], top: Int) -> Text {
+fn conflict_table(program: Image, conflicts: [Conflict], top: Int) -> Text {
   if conflicts.is_empty() {
     return "No routines evict each other on the critical path.\n"
   }
@@ -190,12 +224,14 @@ fn conflict_text(program: Image, conflict: Conflict) -> Text {
 // All that `pad` prints. `before` is from the plan before it had any moves.
 pub fn padded_layout(layout: Plan, before: Totals, ending: Ending, top: Int) -> Text {
   after = Totals.of(layout)
-  paragraphs([
-    coverage(layout.image, layout.question, layout.survey.replay()),
+  changes = paragraphs([
     moves(layout, ending) + fill(layout),
     comparison(before, after),
     conflict_table(layout.image, after.conflicts, top),
   ])
+
+  replay = layout.survey.replay() else return changes
+  paragraphs([coverage(replay, routines_not_run(layout.image, layout.question, replay)), changes])
 }
 
 // The moves in the order that they were kept, and why there were no more.

@@ -23,9 +23,7 @@ test "a conflict says who evicts whom" {
     """
 }
 
-fn spread_of(by_run: List<Int>) -> Text {
-  spread(Replay { fetches: [], misses: [], was_run: [], by_run }).trim_prefix("Misses in a run: ")
-}
+fn spread_of(by_run: List<Int>) -> Text { spread(by_run).trim_prefix("Misses in a run: ") }
 
 test "ranks are rounded up, and the first of the worst runs is named" {
   expect spread_of([7]) == "median 7, 99th percentile 7, worst 7 (run 1)\n"

@@ -1,9 +1,9 @@
 // Puts the steps of the analysis together, for one image, cache and critical path.
 import ./batch { Access, Shape }
 import ./conflicts { Conflict }
-import ./critical { CriticalPath }
+import ./critical { CriticalPath, procedures_on_path }
 import ./flow { Flow }
-import ./image { Image }
+import ./image { Image, Routine }
 import ./misses { Misses }
 import ./replay { Replay, Workload }
 
@@ -46,4 +46,16 @@ pub fn Survey.conflicts(self) -> List<Conflict> {
     :estimated(found) => conflicts.find(found.flow, found.path, found.misses, found.accesses)
     :replayed(replay) => replay.tally.ranked()
   }
+}
+
+// The routines of the critical path that none of the replay's runs fetched, in order of address.
+// It takes a Flow, so it's no part of Survey.new, which the search calls for each move.
+pub fn routines_not_run(program: Image, question: Question, replay: Replay) -> List<Routine> {
+  is_on_path = procedures_on_path(Flow.new(program, question.shape.line_words), question.critical)
+  var routines = List<Routine>()
+  for index, routine in program.routines {
+    if is_on_path[index] and not replay.was_run[index] { routines.push(routine) }
+  }
+
+  routines
 }
