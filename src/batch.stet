@@ -1,17 +1,10 @@
 // Maps fetches to cache lines and slots, and deals the lines out in batches of 64 lanes.
 part proofs/batch
 
+import ./cache_shape { Shape }
 import ./effect { lane_count }
 import ./flow { Flow }
-import ./image { Length }
-import ./isa { Address }
-
-// A direct-mapped cache. Line n is the words from `n * line_words`, and can only be in one slot.
-pub data Shape { slots: Length, line_words: Length }
-
-pub fn Shape.line_of(self, address: Address) -> Size { address / @line_words }
-pub fn Shape.slot_of(self, line: Size) -> Size { line % @slots }
-pub fn Shape.words(self) -> Size { @slots * @line_words }
+import ./isa
 
 // A node's fetch from the cache.
 pub data Access { node: Size, line: Size, slot: Size }

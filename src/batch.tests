@@ -1,4 +1,5 @@
 import ./helpers { assembled }
+import ./image { Length }
 
 // Each node is one word and one line, so node n fetches line n.
 fn straight_line(size: Size, slots: Length) -> List<Access> {

@@ -1,7 +1,8 @@
 // What must and may be in the cache at each instruction, and what that means for its fetch.
 part proofs/cache
 
-import ./batch { Access, Batch, Shape, Touch, are_accesses_of, is_sorted, is_touch_of }
+import ./batch { Access, Batch, Touch, are_accesses_of, is_sorted, is_touch_of }
+import ./cache_shape { Shape }
 import ./effect { Effect, Lane }
 import ./flow { Flow }
 import ./flow_check { follows }

@@ -1,6 +1,6 @@
 import random
-import ./batch { Shape }
 import ./between_model
+import ./cache_shape { Shape }
 import ./count_model
 import ./critical { CriticalPath }
 import ./emulator

@@ -1,7 +1,7 @@
 // What it means for one image to be another with a fill, and why the cache can't tell them apart.
 // This is only for claims.
-import ./batch { Shape }
 import ./cache { Verdict, holds }
+import ./cache_shape { Shape }
 import ./image { Image }
 import ./isa { Address }
 import ./paths { leads_to, stack_after }

@@ -1,6 +1,6 @@
 import random { Rng }
 import ./assembler
-import ./batch { Shape }
+import ./cache_shape { Shape }
 import ./image { Image, Routine }
 import ./isa { Instruction, Opcode }
 import ./model

@@ -3,8 +3,8 @@ import cli
 import io
 import system
 import ./assembler
-import ./batch { Shape }
 import ./cache
+import ./cache_shape { Shape }
 import ./filling { is_filled }
 import ./flow { Flow }
 import ./image { Image }

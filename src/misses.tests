@@ -1,7 +1,7 @@
 import random
-import ./batch { Shape }
 import ./between_model
 import ./bounded_runs
+import ./cache_shape { Shape }
 import ./count_model
 import ./emulator
 import ./helpers {

@@ -2,7 +2,7 @@
 // image's instructions and of a real call stack and cache, and uses none of the analyzer's code.
 //
 // A path is the addresses that have been fetched since reset, in order.
-import ./batch { Shape }
+import ./cache_shape { Shape }
 import ./image { Image, Routine }
 import ./isa { Address }
 

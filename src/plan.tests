@@ -1,4 +1,4 @@
-import ./batch { Shape }
+import ./cache_shape { Shape }
 import ./helpers { assembled }
 import ./isa
 

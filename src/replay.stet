@@ -1,6 +1,6 @@
 // Replays traffic through a program and a real cache, and counts what misses.
-import ./batch { Shape }
 import ./cache { holds }
+import ./cache_shape { Shape }
 import ./conflicts { Tally }
 import ./image { Image, Routine }
 import ./isa { Address }

@@ -1,7 +1,7 @@
 // The text that the commands print. Addresses and sizes are in bytes.
 import unicode { Align }
-import ./batch { Shape }
 import ./cache { Resident, Verdict }
+import ./cache_shape { Shape }
 import ./conflicts { Conflict }
 import ./image { Image, Routine }
 import ./isa { Address, address_text, word_bytes }

@@ -4,7 +4,8 @@
 // whole cache lines. That leaves the flow, the critical path and a replay's fetches as they are
 // and only renumbers the later lines, so a gap can be weighed without building its image.
 import parallel
-import ./batch { Access, Shape }
+import ./batch { Access }
+import ./cache_shape { Shape }
 import ./conflicts { Conflict }
 import ./isa { Address }
 import ./misses

@@ -6,7 +6,8 @@
 // recursion, and the answer covers exactly the paths on which calls and returns match.
 part proofs/solver, proofs/coverage
 
-import ./batch { Shape, Touch }
+import ./batch { Touch }
+import ./cache_shape { Shape }
 import ./effect { Effect, Lane, can_take, no_paths, nothing }
 import ./flow { Flow, Node }
 import ./flow_check {

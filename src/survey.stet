@@ -1,5 +1,6 @@
 // Puts the steps of the analysis together, for one image, cache and critical path.
-import ./batch { Access, Shape }
+import ./batch { Access }
+import ./cache_shape { Shape }
 import ./conflicts { Conflict }
 import ./critical { CriticalPath, procedures_on_path }
 import ./flow { Flow }
