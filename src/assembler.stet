@@ -7,15 +7,8 @@
 //     dispatch r1, handlers
 //     jump again
 import ./image { Image, Routine }
+import ./input_text { Mistake, each_line, parse_u16 }
 import ./isa { Address, Instruction, Opcode, Register }
-
-pub data Mistake { line: Int?, message: Text }
-
-pub Mistake is Shown {
-  fn text(self) -> Text {
-    if @line is some(line) { "line {line}: {@message}" } else { @message }
-  }
-}
 
 // A line that isn't blank, split into its first word and the rest.
 type Statement { line: Int, keyword: Text, arguments: List<Text> }
@@ -35,11 +28,11 @@ type Outline {
 
 pub fn assemble(source: Str) -> Image fails Mistake {
   var outline = Outline {}
-  for index, line in split_lines(source) {
-    words = line.cut(';').0.replace(",", " ").words().map(word => copy word)
-    keyword = words.first() else continue
-    outline.add(Statement { line: index + 1, keyword, arguments: copy words[1..] })
-  }
+  each_line(source, (line, content) => {
+    words = content.replace(",", " ").words().map(word => copy word)
+    keyword = words.first() else return
+    outline.add(Statement { line, keyword, arguments: copy words[1..] })
+  })
 
   routines = outline.routines()
   code = outline.instructions.map(((statement, labels)) => outline.instruction(statement, labels))
@@ -134,24 +127,4 @@ fn Outline.instruction(self, statement: Statement, labels: Scope) -> Instruction
 fn Statement.register(self, word: Str) -> Register {
   if word.strip_prefix("r")?.parse_digits(10) is some(number) and number < 16 { return u8(number) }
   fail @mistake("{word} isn't a register from r0 to r15")
-}
-
-// LF, CR LF and a bare CR each end one line. `lines` only knows the first two.
-pub fn split_lines(text: Str) -> List<Str> {
-  var lines = List<Str>()
-  for part in text.lines() {
-    for line in part.split('\r') { lines.push(line) }
-  }
-
-  lines
-}
-
-pub fn parse_u16(word: Str, line: Int) -> u16 fails Mistake {
-  if parse_number(word) is some(number) and number <= 0xffff { return u16(number) }
-  fail Mistake { line, message: "{word} isn't a number from 0 to 65535" }
-}
-
-// Reads a decimal number, or a hexadecimal one that begins with 0x.
-pub fn parse_number(word: Str) -> Int? {
-  if word.strip_prefix("0x") is some(hex) { hex.parse_digits(16) } else { word.parse_digits(10) }
 }

@@ -9,6 +9,7 @@ import ./filling { is_filled }
 import ./flow { Flow }
 import ./image { Image }
 import ./image_file
+import ./input_text { Mistake, parse_number }
 import ./isa { Address, memory_words, word_bytes }
 import ./plan { OverAllowance, Plan, weighted_misses }
 import ./relocation { gaps_grow_by_less, is_same_program }
@@ -105,7 +106,7 @@ fn load_image(file: cli.File) -> Image {
 
 // Bytes that aren't UTF-8 make a bad line, unless they're in a comment.
 fn load_traffic(file: cli.File) -> Traffic {
-  Traffic.parse(io.read(file.path()).utf8_lossy()) catch assembler.Mistake(mistake) {
+  Traffic.parse(io.read(file.path()).utf8_lossy()) catch Mistake(mistake) {
     fail Refusal { message: "{file.text()}: {mistake}" }
   }
 }
@@ -119,7 +120,7 @@ fn save_image(path: Path, program: Image) {
 
 fn assemble(source: cli.File, out: Path) {
   check_distinct(source.path(), out)
-  program = assembler.assemble(io.read_text(source.path())) catch assembler.Mistake(mistake) {
+  program = assembler.assemble(io.read_text(source.path())) catch Mistake(mistake) {
     fail Refusal { message: "{source.text()}: {mistake}" }
   }
 
@@ -269,10 +270,10 @@ fn parse_place(program: Image, place: Str) -> Address? {
   start = if program.find_named(base) is some(index) {
     program.routines[index].start * word_bytes
   } else {
-    try assembler.parse_number(base)
+    try parse_number(base)
   }
 
-  bytes = try start.checked_add(try assembler.parse_number(offset else "0"))
+  bytes = try start.checked_add(try parse_number(offset else "0"))
   if bytes % word_bytes != 0 or program.find_routine(bytes / word_bytes) is none { return none }
   bytes / word_bytes
 }
