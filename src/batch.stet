@@ -22,13 +22,13 @@ pub fn accesses_of(flow: Flow, shape: Shape) -> List<Access> {
   for index, node in flow.nodes {
     invariant every access in accesses { is_access_of(access, flow, shape) }
     invariant every earlier in 0..index {
-      if flow.is_reached[earlier] and flow.nodes[earlier].run is not none {
+      if flow.is_reached[earlier] and flow.nodes[earlier].stretch is not none {
         any access in accesses { access.node == earlier }
       }
     }
 
-    run = node.run else continue
-    line = shape.line_of(run.start)
+    stretch = node.stretch else continue
+    line = shape.line_of(stretch.start)
     if flow.is_reached[index] {
       accesses.push(Access { node: index, line, slot: shape.slot_of(line) })
     }

@@ -86,7 +86,7 @@ pub fn classify(program: Image, shape: Shape) -> List<Verdict> {
 
     verdict = match fetcher {
       some(node) if flow.is_reached[node] => {
-        // The rest of a run is in the line that was just fetched.
+        // The rest of a stretch is in the line that was just fetched.
         if flow_check.begins_at(flow, node, address) { by_node[node] } else { :hit }
       }
       else => :unreached

@@ -7,7 +7,7 @@ fn weights(source: Str, root: Size = 0) -> List<Int> {
   flow = Flow.new(program, 1)
   var by_address = List.filled(program.code.size, 0)
   for node, weight in CriticalPath.new(flow, root).weights {
-    if flow.nodes[node].run is some(run) { by_address[run.start] = weight }
+    if flow.nodes[node].stretch is some(stretch) { by_address[stretch.start] = weight }
   }
 
   by_address

@@ -7,12 +7,12 @@ import ./flow_check
 import ./image { Image, Length, Routine }
 import ./isa { Address }
 
-// A run of instructions that's only entered at its first, and lies in one cache line. So only the
+// Instructions in a row that are only entered at the first, and lie in one cache line. So only the
 // first can miss.
-pub data Run { start: Address, size: Length }
+pub data Stretch { start: Address, size: Length }
 
-// A node fetches its run, and then calls its callee.
-pub data Node { procedure: Size, run: Run? = none, callee: Size? = none }
+// A node fetches its stretch, and then calls its callee.
+pub data Node { procedure: Size, stretch: Stretch? = none, callee: Size? = none }
 
 // A procedure's nodes are `entry..=exit`. The exit does nothing, and every return leads to it.
 pub data Procedure { entry: Size, exit: Size }
@@ -126,7 +126,9 @@ fn check_division(nodes: [Node], procedures: [Procedure]) -> Bool {
 fn nodes_by_address(nodes: [Node], size: Size) -> List<Size?> {
   var node_at: List<Size?> = List.filled(size, none)
   for index, node in nodes {
-    if node.run is some(run) { node_at[run.start..run.start + run.size].fill(index) }
+    if node.stretch is some(stretch) {
+      node_at[stretch.start..stretch.start + stretch.size].fill(index)
+    }
   }
 
   node_at
@@ -156,7 +158,7 @@ fn call_graph(program: Image) -> Graph {
   calls
 }
 
-fn split_into_runs(program: Image, routine: Routine, line_words: Length) -> List<Run> {
+fn split_into_stretches(program: Image, routine: Routine, line_words: Length) -> List<Stretch> {
   // By offset in the routine, with one more for its end.
   var is_boundary = List.filled_by(routine.size + 1, at => (routine.start + at) % line_words == 0)
   for at, instruction in program.code[routine.start..routine.end()] {
@@ -167,14 +169,14 @@ fn split_into_runs(program: Image, routine: Routine, line_words: Length) -> List
     }
   }
 
-  var runs = List<Run>(), first = 0
+  var stretches = List<Stretch>(), first = 0
   for at in 1..=routine.size {
     if not is_boundary[at] { continue }
-    runs.push(Run { start: routine.start + first, size: at - first })
+    stretches.push(Stretch { start: routine.start + first, size: at - first })
     first = at
   }
 
-  runs
+  stretches
 }
 
 // The graph before it's known which nodes can be reached, and which calls return.
@@ -187,20 +189,20 @@ fn Draft.add(edit self, node: Node, successors: [Int]) {
 }
 
 fn Draft.add_routine(edit self, program: Image, procedure: Size, line_words: Length) {
-  runs = split_into_runs(program, program.routines[procedure], line_words)
+  stretches = split_into_stretches(program, program.routines[procedure], line_words)
   entry = @nodes.size
-  for index, run in runs {
-    last = run.start + run.size - 1
+  for index, stretch in stretches {
+    last = stretch.start + stretch.size - 1
     instruction = program.code[last]
 
     var successors = List<Int>()
     if instruction.opcode.continues { successors.push(entry + index + 1) }
-    if instruction.opcode is :ret { successors.push(entry + runs.size) }
+    if instruction.opcode is :ret { successors.push(entry + stretches.size) }
     if instruction.opcode.operand is :label {
-      successors.push(entry + runs.partition_point(each => each.start < instruction.operand))
+      successors.push(entry + stretches.partition_point(each => each.start < instruction.operand))
     }
 
-    @add(Node { procedure, run, callee: callee_of(program, last) }, successors)
+    @add(Node { procedure, stretch, callee: callee_of(program, last) }, successors)
   }
 }
 

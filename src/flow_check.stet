@@ -20,9 +20,9 @@ pub fn follows(flow: Flow, program: Image, line_words: Length) -> Bool {
 pub fn follows_instruction(flow: Flow, program: Image, line_words: Length, address: Int) -> Bool {
   some(some(index)) = flow.node_at.get(address) else return true
   node = flow.nodes.get(index) else return false
-  run = node.run else return false
+  stretch = node.stretch else return false
   instruction = program.code.get(address) else return false
-  if address < run.start or address / line_words != run.start / line_words { return false }
+  if address < stretch.start or address / line_words != stretch.start / line_words { return false }
   if not flow.is_reached[index] { return true }
 
   (next, target) = (address + 1, Int(instruction.operand))
@@ -44,7 +44,7 @@ pub fn follows_instruction(flow: Flow, program: Image, line_words: Length, addre
         and flow.reaches(callee)
         and (not returns(flow, callee) or steps_to(flow, index, next))
     }
-    // Either the run goes on, or the next node begins.
+    // Either the stretch goes on, or the next node begins.
     else => flow.node_at.get(next) == some(some(index))
       or (node.callee is none and steps_to(flow, index, next))
   }
@@ -55,7 +55,7 @@ pub fn follows_table(flow: Flow, program: Image, table: Int) -> Bool {
   claim if result
       and flow.procedures.get(program.routines.size + table) is some(procedure)
       and flow.is_reached[procedure.entry] {
-    flow.nodes[procedure.entry].run is none
+    flow.nodes[procedure.entry].stretch is none
       and flow.nodes[procedure.entry].callee is none
       and program.tables.get(table) is some(targets)
       and every target in targets {
@@ -68,7 +68,8 @@ pub fn follows_table(flow: Flow, program: Image, table: Int) -> Bool {
   procedure = flow.procedures.get(program.routines.size + table) else return false
   targets = program.tables.get(table) else return false
   if not flow.is_reached[procedure.entry] { return true }
-  if flow.nodes[procedure.entry].run is not none or flow.nodes[procedure.entry].callee is not none {
+  if flow.nodes[procedure.entry].stretch is not none
+      or flow.nodes[procedure.entry].callee is not none {
     return false
   }
 
@@ -81,8 +82,8 @@ pub fn follows_table(flow: Flow, program: Image, table: Int) -> Bool {
     }
 
     callee = flow.nodes[site].callee else return false
-    run = flow.nodes[flow.procedures[callee].entry].run else return false
-    if calls_from_table(flow, procedure, site, run.start) { called.add(run.start) }
+    stretch = flow.nodes[flow.procedures[callee].entry].stretch else return false
+    if calls_from_table(flow, procedure, site, stretch.start) { called.add(stretch.start) }
   }
 
   targets.all(target => called.has(target))
@@ -90,7 +91,7 @@ pub fn follows_table(flow: Flow, program: Image, table: Int) -> Bool {
 
 pub fn calls_from_table(flow: Flow, table: Procedure, site: Size, target: Int) -> Bool {
   follows_on(flow, table.entry, site)
-    and flow.nodes[site].run is none
+    and flow.nodes[site].stretch is none
     and flow.nodes[site].callee is some(callee)
     and enters(flow, callee, target)
     and (not returns(flow, callee) or steps(flow, site, table.exit))
@@ -108,7 +109,7 @@ pub fn returns(flow: Flow, procedure: Size) -> Bool {
 }
 
 pub fn begins_at(flow: Flow, node: Size, address: Int) -> Bool {
-  flow.node_at.get(address) == some(some(node)) and flow.nodes.get(node)?.run?.start == address
+  flow.node_at.get(address) == some(some(node)) and flow.nodes.get(node)?.stretch?.start == address
 }
 
 // There's a step to the node that begins with the address.

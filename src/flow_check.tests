@@ -26,7 +26,7 @@ test "a flow that lacks one of a table's entries is refused" {
   expect not passes_for("table t f|{routines}", "table t f g|{routines}")
 }
 
-test "a flow that starts elsewhere, or has a run in two lines, is refused" {
+test "a flow that starts elsewhere, or has a stretch in two lines, is refused" {
   expect not passes_for("routine main|ret|routine f|ret", "routine f|ret|routine main|ret")
 
   program = assembled("routine main|nop|nop|nop|halt")

@@ -30,8 +30,8 @@ proof fn deduping_leaves_no_ties(accesses: [Access]) {
 
 pub spec fn is_access_of(access: Access, flow: Flow, shape: Shape) -> Bool {
   flow.nodes.get(access.node) is some(node)
-    and node.run is some(run)
-    and access.line == run.start / shape.line_words
+    and node.stretch is some(stretch)
+    and access.line == stretch.start / shape.line_words
     and access.slot == access.line % shape.slots
 }
 
@@ -39,7 +39,7 @@ pub spec fn is_access_of(access: Access, flow: Flow, shape: Shape) -> Bool {
 pub spec fn are_accesses_of(accesses: [Access], flow: Flow, shape: Shape) -> Bool {
   (every access in accesses { is_access_of(access, flow, shape) })
     and every index, node in flow.nodes {
-      if flow.is_reached[index] and node.run is not none {
+      if flow.is_reached[index] and node.stretch is not none {
         any access in accesses { access.node == index }
       }
     }

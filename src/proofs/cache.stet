@@ -10,9 +10,9 @@ pub spec fn is_sound(flow: Flow, accesses: [Access], node: Size, verdict: Verdic
   every program: Image {
     every shape: Shape {
       if is_analysis_of(program, shape, flow, accesses)
-          and flow.nodes.get(node)?.run is some(run)
-          and flow_check.begins_at(flow, node, run.start) {
-        holds(verdict, program, shape, run.start)
+          and flow.nodes.get(node)?.stretch is some(stretch)
+          and flow_check.begins_at(flow, node, stretch.start) {
+        holds(verdict, program, shape, stretch.start)
       }
     }
   }
@@ -161,14 +161,14 @@ proof fn verdict_is_sound(
   prove every program: Image {
     every shape: Shape {
       if is_analysis_of(program, shape, flow, accesses)
-          and flow.nodes.get(touch.node)?.run is some(run)
-          and flow_check.begins_at(flow, touch.node, run.start) {
-        holds(verdict_for(state, touch.own), program, shape, run.start)
+          and flow.nodes.get(touch.node)?.stretch is some(stretch)
+          and flow_check.begins_at(flow, touch.node, stretch.start) {
+        holds(verdict_for(state, touch.own), program, shape, stretch.start)
       }
     }
   } by {
-    if flow.nodes.get(touch.node)?.run is some(run) {
-      verdict_holds(solver, program, shape, flow, accesses, lanes, touch, state, run.start)
+    if flow.nodes.get(touch.node)?.stretch is some(stretch) {
+      verdict_holds(solver, program, shape, flow, accesses, lanes, touch, state, stretch.start)
     }
   }
 }

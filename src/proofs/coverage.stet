@@ -9,8 +9,8 @@ pub data Watch { shape: Shape, line: Size, lane: Lane }
 
 // Whether the line is present after a node's fetch.
 pub spec fn Watch.after(self, node: Node, present: Bool) -> Bool {
-  run = node.run else return present
-  fetched = run.start / @shape.line_words
+  stretch = node.stretch else return present
+  fetched = stretch.start / @shape.line_words
   if fetched % @shape.slots == @line % @shape.slots { fetched == @line } else { present }
 }
 
