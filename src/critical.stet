@@ -6,11 +6,17 @@ import ./between
 import ./flow { Flow }
 import ./loops { Nest }
 
-// A loop or a recursion is expected to run ten times each time it's entered. Nothing is expected to
-// run more than a billion times, or a chain of calls could double the estimate at every step.
-const loop_runs = 10
-const deepest_loop = 9
+// How many passes are expected each time that a loop or a recursion is entered.
+const loop_passes = 10
+const recursion_passes = 10
+
+// How many runs are weighed, if the critical routine repeats.
+const repeated_runs = 10
+
+// No weight is over a billion, or a chain of calls could double the estimate at every step. Loops
+// or recursions that are nested nine deep already reach that.
 const max_weight = 1_000_000_000
+const deepest_nesting = 9
 
 pub type Weight = Int where 0 <= it <= max_weight
 
@@ -34,11 +40,17 @@ pub fn CriticalPath.new(flow: Flow, root: Size) -> CriticalPath {
   require flow.reaches(root)
 
   calls = reached_calls(flow)
+
+  // Recursion is found twice, since evictions and weights ask different things of it. Procedures
+  // that call each other can all evict each other's lines, so each is in just one group, whatever
+  // the root. Their weights depend on where the root's calls enter a recursion and on how others
+  // nest inside it, so one procedure can be in several recursions, or in none.
   groups = calls.strongly_connected_components()
+  recursions = loops.find(copy calls, [root], deepest_nesting)
 
   // allow(slow-guard): the list that it checks has one item.
   entries = calls.reachable([root]).map(index => Int(flow.procedures[index].entry))
-  nest = loops.find(copy flow.edges, entries, deepest_loop)
+  nest = loops.find(copy flow.edges, entries, deepest_nesting)
 
   is_between = between.find(flow, root)
 
@@ -46,7 +58,7 @@ pub fn CriticalPath.new(flow: Flow, root: Size) -> CriticalPath {
   root_scope = groups.count + nest.loops.size
   scope_of_loop = loop_scopes(flow, groups, nest)
   var path = CriticalPath {
-    runs: if is_between.has(true) { loop_runs } else { 1 },
+    runs: if is_between.has(true) { repeated_runs } else { 1 },
     weights: List.filled(flow.nodes.size, 0),
     is_between,
     scopes: List.filled_by(flow.nodes.size, node => {
@@ -58,7 +70,7 @@ pub fn CriticalPath.new(flow: Flow, root: Size) -> CriticalPath {
     links: [],
   }
 
-  called = path.weigh(flow, calls, nest, root)
+  called = path.weigh(flow, calls, nest, recursions, root)
   path.link(flow, groups, nest, scope_of_loop, called)
   path.links.push(Link { outer: root_scope, inner: groups.labels[root], times: path.runs })
   for node in 0..flow.nodes.size {
@@ -99,8 +111,14 @@ fn loop_scopes(flow: Flow, groups: Components, nest: Nest) -> List<Size> {
 // A recursion is a loop in the graph of calls. In reverse postorder, every call that adds to a
 // procedure's weight comes before that procedure. The exception is inside the deepest recursion
 // that's found, where everything already has the greatest weight.
-fn CriticalPath.weigh(edit self, flow: Flow, calls: Graph, nest: Nest, root: Size) -> List<Weight> {
-  recursions = loops.find(copy calls, [root], deepest_loop)
+fn CriticalPath.weigh(
+  edit self,
+  flow: Flow,
+  calls: Graph,
+  nest: Nest,
+  recursions: Nest,
+  root: Size,
+) -> List<Weight> {
   var called = List.filled(flow.procedures.size, Weight(0))
   add_calls(edit called, recursions, [], root, @runs)
 
@@ -126,7 +144,7 @@ fn add_calls(edit called: [Weight], recursions: Nest, inside: [Size], callee: Si
   for index in recursions.around(callee) {
     start = recursions.loops[index].header
     if start == callee { is_start = true }
-    if not inside.has(index) { add_weight(edit called[start], weight_at(times, 1)) }
+    if not inside.has(index) { add_weight(edit called[start], times * recursion_passes) }
   }
 
   if not is_start { add_weight(edit called[callee], times) }
@@ -165,8 +183,9 @@ fn CriticalPath.link(
   }
 }
 
-fn add_weight(edit total: Weight, times: Weight) { total = min(total + times, max_weight) }
+fn add_weight(edit total: Weight, times: Size) { total = min(total + times, max_weight) }
 
+// The weight inside `depth` loops of a procedure that's entered this often.
 fn weight_at(entered: Weight, depth: Size) -> Weight {
-  min(entered * loop_runs.pow(depth), max_weight)
+  min(entered * loop_passes.pow(depth), max_weight)
 }
