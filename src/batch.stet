@@ -46,10 +46,10 @@ pub data Touch { node: Size, own: u64, rivals: u64 }
 pub data Batch {
   lines: List<Size> = [],
   touches: List<Touch> = [],
-  lanes: ProofOnly<List<Access>> = proof_only([]),  // An access of each line.
+  samples: ProofOnly<List<Access>> = proof_only([]),  // By lane: one access of its line.
 }
 
-// Calls `visit` with each lane that's set.
+// Calls `visit` with each lane that's set in the mask.
 pub fn each_lane(lanes: u64, visit: fn(Size)) {
   var left = lanes
   while left != 0 {
@@ -67,8 +67,8 @@ pub fn each_batch(accesses: [Access], is_wanted: fn(Access) -> Bool, visit: fn(B
   spec repeated = wanted
   wanted.dedup_by(access => access.line)
   proof if is_sorted(accesses) { deduping_leaves_no_ties(repeated) }
-  for lanes in wanted.chunks(lane_count) {
-    batch.fill(accesses, lanes)
+  for samples in wanted.chunks(lane_count) {
+    batch.fill(accesses, samples)
 
     // A proof about `visit` can rely on this.
     prove if is_sorted(accesses) { batch.is_right(accesses) }
@@ -76,28 +76,28 @@ pub fn each_batch(accesses: [Access], is_wanted: fn(Access) -> Bool, visit: fn(B
   }
 }
 
-// Replaces the batch with one that has a lane for each of `lanes`.
-fn Batch.fill(edit self, accesses: [Access], lanes: [Access]) {
-  require lanes.size <= lane_count
+// Replaces the batch with one that has a lane for each sample's line.
+fn Batch.fill(edit self, accesses: [Access], samples: [Access]) {
+  require samples.size <= lane_count
   claim if is_sorted(accesses)
-      and is_ascending(lanes)
-      and (every lane in lanes { accesses.has(lane) }) {
+      and is_ascending(samples)
+      and (every sample in samples { accesses.has(sample) }) {
     @is_right(accesses)
   }
 
-  @lines = lanes.map(access => access.line)
-  @lanes = proof_only(lanes)
+  @lines = samples.map(access => access.line)
+  @samples = proof_only(samples)
   @touches.clear()
   var first = 0
-  while first < lanes.size {
-    invariant if is_sorted(accesses) and is_ascending(lanes) {
+  while first < samples.size {
+    invariant if is_sorted(accesses) and is_ascending(samples) {
       @has_right_touches(accesses)
-        and (first == 0 or first == lanes.size or lanes[first - 1].slot < lanes[first].slot)
-        and every lane in 0..first { @has_slot(accesses, lanes[lane].slot) }
+        and (first == 0 or first == samples.size or samples[first - 1].slot < samples[first].slot)
+        and every lane in 0..first { @has_slot(accesses, samples[lane].slot) }
     }
 
-    end = lanes.partition_point(access => access.slot <= lanes[first].slot)
-    @add_slot(in_slot(accesses, lanes[first].slot), first, end)
+    end = samples.partition_point(access => access.slot <= samples[first].slot)
+    @add_slot(in_slot(accesses, samples[first].slot), first, end)
     first = end
   }
 }
@@ -117,7 +117,7 @@ fn in_slot(accesses: [Access], slot: Size) -> [Access] {
 
 // Adds the accesses of the slot whose lines have the lanes `first..end`.
 fn Batch.add_slot(edit self, accesses: [Access], first: Size, end: Size) {
-  claim @lines == old @lines and @lanes == old @lanes
+  claim @lines == old @lines and @samples == old @samples
   claim @touches.size == (old @touches).size + accesses.size
     and (old @touches).is_prefix_of(@touches)
   spec is_slot = first < end and (old self).is_slot(accesses, first, end)
@@ -127,7 +127,7 @@ fn Batch.add_slot(edit self, accesses: [Access], first: Size, end: Size) {
 
   claim if is_slot {
     every index, access in accesses {
-      is_touch_of(@touches[(old @touches).size + index], access, @lanes)
+      is_touch_of(@touches[(old @touches).size + index], access, @samples)
     }
   }
 
@@ -139,7 +139,7 @@ fn Batch.add_slot(edit self, accesses: [Access], first: Size, end: Size) {
       first <= lane <= end
         and (lane == first or (done > 0 and @lines[lane - 1] < accesses[done - 1].line))
         and every index in 0..done {
-          is_touch_of(@touches[(old @touches).size + index], accesses[index], @lanes)
+          is_touch_of(@touches[(old @touches).size + index], accesses[index], @samples)
         }
     }
 

@@ -26,7 +26,7 @@ test "a slot's lines can span several batches" {
 }
 
 test "each lane is visited once, lowest first" {
-  var lanes = List<Size>()
-  each_lane(0x8000_0000_0000_0005, lane => lanes.push(lane))
-  expect lanes == [0, 2, 63]
+  var visited = List<Size>()
+  each_lane(0x8000_0000_0000_0005, lane => visited.push(lane))
+  expect visited == [0, 2, 63]
 }

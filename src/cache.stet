@@ -1,7 +1,10 @@
 // What must and may be in the cache at each instruction, and what that means for its fetch.
 part proofs/cache
 
-import ./batch { Access, Batch, Touch, are_accesses_of, is_sorted, is_touch_of }
+import ./batch {
+  Access, Batch, Touch, accesses_of, are_accesses_of, each_batch, is_access_of, is_sorted,
+  is_touch_of,
+}
 import ./cache_shape { Shape }
 import ./effect { Effect, Lane }
 import ./flow { Flow }
@@ -37,17 +40,17 @@ pub fn verdicts_by_node(
   claim every node, verdict in result { is_sound(flow, accesses, node, verdict) }
 
   var verdicts = List.filled(flow.nodes.size, Verdict.unknown), solver = Solver.new(flow)
-  batch.each_batch(accesses, is_wanted, lanes => {
+  each_batch(accesses, is_wanted, batch => {
     invariant solver.is_for(flow) and verdicts.size == flow.nodes.size
     invariant every node, verdict in verdicts { is_sound(flow, accesses, node, verdict) }
 
-    solver.solve(lanes.touches)
-    for touch in lanes.touches {
+    solver.solve(batch.touches)
+    for touch in batch.touches {
       invariant every node, verdict in verdicts { is_sound(flow, accesses, node, verdict) }
 
       if touch.own == 0 { continue }
       state = solver.before(touch.node)
-      proof verdict_is_sound(solver, flow, accesses, lanes, touch, state)
+      proof verdict_is_sound(solver, flow, accesses, batch, touch, state)
       verdicts[touch.node] = verdict_for(state, touch.own)
     }
   })
@@ -77,7 +80,7 @@ pub fn classify(program: Image, shape: Shape) -> List<Verdict> {
   claim every address, verdict in result { holds(verdict, program, shape, address) }
 
   flow = Flow.new(program, shape.line_words)
-  accesses = batch.accesses_of(flow, shape)
+  accesses = accesses_of(flow, shape)
   by_node = verdicts_by_node(flow, accesses, _ => true)
 
   var verdicts = List<Verdict>()
@@ -127,12 +130,12 @@ pub fn residents_at(program: Image, shape: Shape, address: Address) -> List<Resi
   if not flow.is_reached[node] { return none }
   is_first = flow_check.begins_at(flow, node, address)
 
-  accesses = batch.accesses_of(flow, shape)
+  accesses = accesses_of(flow, shape)
   var solver = Solver.new(flow), residents = List<Resident>()
-  batch.each_batch(
+  each_batch(
     accesses,
     _ => true,
-    lanes => {
+    batch => {
       invariant solver.is_for(flow)
       invariant every resident in residents {
         if resident.is_certain { is_always_cached(program, shape, address, resident.line) }
@@ -140,23 +143,23 @@ pub fn residents_at(program: Image, shape: Shape, address: Address) -> List<Resi
 
       // An empty touch involves the node's procedure. A real one comes later, and replaces it.
       empty = Touch { node, own: 0, rivals: 0 }
-      solver.solve([empty] + lanes.touches)
-      prove solver.fetches_by(lanes.touches) by {
+      solver.solve([empty] + batch.touches)
+      prove solver.fetches_by(batch.touches) by {
         prove every index in 0..flow.nodes.size {
-          touched([empty] + lanes.touches, index) == touched(lanes.touches, index)
+          touched([empty] + batch.touches, index) == touched(batch.touches, index)
         } by {
-          an_empty_touch_does_nothing(empty, lanes.touches, index)
+          an_empty_touch_does_nothing(empty, batch.touches, index)
         }
       }
 
       state = if is_first { solver.before(node) } else { solver.after_fetch(node) }
-      for lane, line in lanes.lines {
+      for lane, line in batch.lines {
         invariant every resident in residents {
           if resident.is_certain { is_always_cached(program, shape, address, resident.line) }
         }
 
         proof state_has_every_path(
-          solver, program, shape, flow, accesses, lanes, lane, state, address,
+          solver, program, shape, flow, accesses, batch, lane, state, address,
         )
         if (state.loads >> lane) & 1 == 1 {
           residents.push(Resident { line, is_certain: (state.evicts >> lane) & 1 == 0 })

@@ -123,7 +123,7 @@ test "verdicts are exact for programs that take several batches" {
   while tried < 12 {
     program = random_program(edit rng, 3, 100, is_recursive)
     shape = Shape { slots: [1, 2, 40, 70][tried % 4], line_words: 1 }
-    if batch.accesses_of(Flow.new(program, 1), shape).size <= 128 { continue }
+    if accesses_of(Flow.new(program, 1), shape).size <= 128 { continue }
     if not is_recursive { expect_model_verdicts(program, shape, 3) }
     contents = model.explore_any_depth(program, shape.slots, 1)
     expect predictions(program, shape) == sightings(contents, shape)

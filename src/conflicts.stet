@@ -1,5 +1,5 @@
 // Finds the routines that evict each other on the critical path, or evict it between its runs.
-import ./batch { Access, each_lane }
+import ./batch { Access, each_batch, each_lane }
 import ./critical { CriticalPath }
 import ./flow { Flow }
 import ./misses { Misses }
@@ -33,15 +33,15 @@ pub fn find(flow: Flow, path: CriticalPath, misses: Misses, accesses: [Access]) 
   }
 
   var tally = Tally.new(), solver = Solver.new(flow)
-  batch.each_batch(
+  each_batch(
     accesses,
     access => victims.has(access.line),
-    lanes => {
-      solver.solve(lanes.touches)
+    batch => {
+      solver.solve(batch.touches)
 
       // A routine can enter a line at several places, but each pair of lines should count once.
       var evicted = Map<(Size, Size), u64>()
-      for touch in lanes.touches {
+      for touch in batch.touches {
         line = line_of[touch.node] else continue
         evictor = flow.nodes[touch.node].procedure
         evicted.get_or_insert((evictor, line), 0) |= solver.before(touch.node).loads & touch.rivals
@@ -57,8 +57,8 @@ pub fn find(flow: Flow, path: CriticalPath, misses: Misses, accesses: [Access]) 
 
         each_lane(lost, lane => {
           // Each eviction takes a miss of the one line, and can cost a repeated miss of the other.
-          weight = min(missed, misses.by_line[lanes.lines[lane]] - 1)
-          for victim in victims[lanes.lines[lane]] {
+          weight = min(missed, misses.by_line[batch.lines[lane]] - 1)
+          for victim in victims[batch.lines[lane]] {
             tally.add(evictor, victim.routine, min(weight, victim.share))
           }
         })

@@ -6,7 +6,7 @@
 // pass would make its fetches count in full whatever the layout, and no move could help.
 //
 // A fetch between runs can evict a line, but doesn't count itself.
-import ./batch { Access, Batch, each_lane }
+import ./batch { Access, Batch, each_batch, each_lane }
 import ./cache
 import ./critical { CriticalPath }
 import ./effect { lane_count }
@@ -24,13 +24,13 @@ pub fn count(flow: Flow, path: CriticalPath, accesses: [Access]) -> Misses {
   possible = accesses.filter(access => matters[access.node] and verdicts[access.node] != :hit)
   var by_line = Map<Size, Int>(), total = 0
   var scopes = List.filled(path.scope_count, Usage {})
-  batch.each_batch(
+  each_batch(
     possible,
     access => path.has(access.node),
-    lanes => {
-      find_usage(path, lanes, edit scopes)
-      by_lane = count_lanes(path, lanes, scopes)
-      for lane, line in lanes.lines {
+    batch => {
+      find_usage(path, batch, edit scopes)
+      by_lane = count_by_lane(path, batch, scopes)
+      for lane, line in batch.lines {
         by_line[line] = by_lane[lane]
         total += by_lane[lane]
       }
@@ -66,9 +66,9 @@ fn Usage.add(edit self, other: Usage) {
 // The lines that miss at most once each time the scope is entered.
 fn Usage.settled(self) -> u64 { @missed & ~@contested }
 
-fn find_usage(path: CriticalPath, lanes: Batch, edit scopes: [Usage]) {
+fn find_usage(path: CriticalPath, batch: Batch, edit scopes: [Usage]) {
   scopes.fill(Usage {})
-  for touch in lanes.touches {
+  for touch in batch.touches {
     scopes[path.scopes[touch.node]].add(Usage { missed: touch.own, contested: touch.rivals })
   }
 
@@ -79,7 +79,7 @@ fn find_usage(path: CriticalPath, lanes: Batch, edit scopes: [Usage]) {
 }
 
 // Each line is charged at the outermost scopes where it's settled, and else at its own fetches.
-fn count_lanes(path: CriticalPath, lanes: Batch, scopes: [Usage]) -> [Int; lane_count] {
+fn count_by_lane(path: CriticalPath, batch: Batch, scopes: [Usage]) -> [Int; lane_count] {
   var counts = [0; lane_count]
   each_lane(scopes[path.root_scope].settled(), lane => counts[lane] += 1)
   for link in path.links {
@@ -87,7 +87,7 @@ fn count_lanes(path: CriticalPath, lanes: Batch, scopes: [Usage]) -> [Int; lane_
     each_lane(charged, lane => counts[lane] += link.times)
   }
 
-  for touch in lanes.touches {
+  for touch in batch.touches {
     charged = touch.own & scopes[path.scopes[touch.node]].contested
     each_lane(charged, lane => counts[lane] += path.weights[touch.node])
   }

@@ -46,11 +46,11 @@ pub spec fn are_accesses_of(accesses: [Access], flow: Flow, shape: Shape) -> Boo
 }
 
 // `own` has just the lane of the access's line, and `rivals` just the other lanes of its slot.
-pub spec fn is_touch_of(touch: Touch, access: Access, lanes: [Access]) -> Bool {
+pub spec fn is_touch_of(touch: Touch, access: Access, samples: [Access]) -> Bool {
   touch.node == access.node and every lane in 0..lane_count {
-    if lane < lanes.size and lanes[lane].slot == access.slot {
-      has_bit(touch.own, lane) == (lanes[lane].line == access.line)
-        and has_bit(touch.rivals, lane) == (lanes[lane].line != access.line)
+    if lane < samples.size and samples[lane].slot == access.slot {
+      has_bit(touch.own, lane) == (samples[lane].line == access.line)
+        and has_bit(touch.rivals, lane) == (samples[lane].line != access.line)
     } else {
       not has_bit(touch.own, lane) and not has_bit(touch.rivals, lane)
     }
@@ -59,7 +59,7 @@ pub spec fn is_touch_of(touch: Touch, access: Access, lanes: [Access]) -> Bool {
 
 pub spec fn Batch.has_right_touches(self, accesses: [Access]) -> Bool {
   every touch in @touches {
-    any access in accesses { is_touch_of(touch, access, @lanes) }
+    any access in accesses { is_touch_of(touch, access, @samples) }
   }
 }
 
@@ -73,20 +73,20 @@ pub spec fn Batch.has_slot(self, accesses: [Access], slot: Size) -> Bool {
 }
 
 pub spec fn Batch.is_right(self, accesses: [Access]) -> Bool {
-  @lanes.size <= lane_count
-    and @lines == @lanes.map(access => access.line)
+  @samples.size <= lane_count
+    and @lines == @samples.map(access => access.line)
     and @has_right_touches(accesses)
-    and every lane in @lanes { accesses.has(lane) and @has_slot(accesses, lane.slot) }
+    and every sample in @samples { accesses.has(sample) and @has_slot(accesses, sample.slot) }
 }
 
 // The accesses are sorted, and are in one slot, whose lanes are just `first..end`.
 spec fn Batch.is_slot(self, accesses: [Access], first: Size, end: Size) -> Bool {
-  first < end <= @lanes.size <= lane_count
-    and @lines == @lanes.map(access => access.line)
+  first < end <= @samples.size <= lane_count
+    and @lines == @samples.map(access => access.line)
     and is_sorted(accesses)
-    and is_ascending(@lanes)
-    and (every access in accesses { access.slot == @lanes[first].slot })
-    and every lane, access in @lanes {
-      (access.slot == @lanes[first].slot) == (first <= lane < end)
+    and is_ascending(@samples)
+    and (every access in accesses { access.slot == @samples[first].slot })
+    and every lane, access in @samples {
+      (access.slot == @samples[first].slot) == (first <= lane < end)
     }
 }

@@ -28,23 +28,23 @@ proof fn node_is_tracked(
   flow: Flow,
   shape: Shape,
   accesses: [Access],
-  lanes: Batch,
+  batch: Batch,
   lane: Lane,
   node: Size,
   present: Bool,
 ) {
-  require are_accesses_of(accesses, flow, shape), lanes.is_right(accesses), lane < lanes.lines.size
+  require are_accesses_of(accesses, flow, shape), batch.is_right(accesses), lane < batch.lines.size
   require node < flow.nodes.size, flow.is_reached[node]
 
-  spec watch = Watch { shape, line: lanes.lines[lane], lane }
+  spec watch = Watch { shape, line: batch.lines[lane], lane }
   claim effect.can_take(
-    touched(lanes.touches, node),
+    touched(batch.touches, node),
     lane,
     present,
     watch.after(flow.nodes[node], present),
   )
 
-  prove batch.is_access_of(lanes.lanes[lane], flow, shape)
+  prove is_access_of(batch.samples[lane], flow, shape)
 }
 
 proof fn lane_is_tracked(
@@ -52,25 +52,25 @@ proof fn lane_is_tracked(
   flow: Flow,
   shape: Shape,
   accesses: [Access],
-  lanes: Batch,
+  batch: Batch,
   lane: Lane,
 ) {
-  require are_accesses_of(accesses, flow, shape), lanes.is_right(accesses), lane < lanes.lines.size
-  require solver.is_for(flow), solver.fetches_by(lanes.touches)
+  require are_accesses_of(accesses, flow, shape), batch.is_right(accesses), lane < batch.lines.size
+  require solver.is_for(flow), solver.fetches_by(batch.touches)
 
-  spec watch = Watch { shape, line: lanes.lines[lane], lane }
+  spec watch = Watch { shape, line: batch.lines[lane], lane }
   claim solver.tracks(watch)
 
   prove every node in 0..flow.nodes.size {
     if flow.is_reached[node] {
       effect.can_take(
-        touched(lanes.touches, node),
+        touched(batch.touches, node),
         lane,
         false,
         watch.after(flow.nodes[node], false),
       )
         and effect.can_take(
-          touched(lanes.touches, node),
+          touched(batch.touches, node),
           lane,
           true,
           watch.after(flow.nodes[node], true),
@@ -78,8 +78,8 @@ proof fn lane_is_tracked(
     }
   } by {
     // The line is absent before the fetch, or it's present.
-    node_is_tracked(flow, shape, accesses, lanes, lane, node, false)
-    node_is_tracked(flow, shape, accesses, lanes, lane, node, true)
+    node_is_tracked(flow, shape, accesses, batch, lane, node, false)
+    node_is_tracked(flow, shape, accesses, batch, lane, node, true)
   }
 }
 
@@ -99,22 +99,22 @@ proof fn state_has_every_path(
   shape: Shape,
   flow: Flow,
   accesses: [Access],
-  lanes: Batch,
+  batch: Batch,
   lane: Lane,
   state: Effect,
   address: Address,
 ) {
-  require is_analysis_of(program, shape, flow, accesses), lanes.is_right(accesses)
-  require solver.is_for(flow), solver.is_solved(), solver.fetches_by(lanes.touches)
-  require lane < lanes.lines.size, solver.state_at(address) == state
+  require is_analysis_of(program, shape, flow, accesses), batch.is_right(accesses)
+  require solver.is_for(flow), solver.is_solved(), solver.fetches_by(batch.touches)
+  require lane < batch.lines.size, solver.state_at(address) == state
 
-  spec watch = Watch { shape, line: lanes.lines[lane], lane }
+  spec watch = Watch { shape, line: batch.lines[lane], lane }
   claim every path: List<Address> {
     if leads_to(program, path, address) {
       effect.has(if is_cached(shape, path, watch.line) { state.loads } else { state.evicts }, lane)
     }
   } by {
-    lane_is_tracked(solver, flow, shape, accesses, lanes, lane)
+    lane_is_tracked(solver, flow, shape, accesses, batch, lane)
     no_path_is_missed(solver, flow, program, watch, path, address)
   }
 }
@@ -125,33 +125,33 @@ proof fn verdict_holds(
   shape: Shape,
   flow: Flow,
   accesses: [Access],
-  lanes: Batch,
+  batch: Batch,
   touch: Touch,
   state: Effect,
   address: Address,
 ) {
-  require is_analysis_of(program, shape, flow, accesses), lanes.is_right(accesses)
-  require solver.is_for(flow), solver.is_solved(), solver.fetches_by(lanes.touches)
-  require lanes.touches.has(touch), touch.own != 0
+  require is_analysis_of(program, shape, flow, accesses), batch.is_right(accesses)
+  require solver.is_for(flow), solver.is_solved(), solver.fetches_by(batch.touches)
+  require batch.touches.has(touch), touch.own != 0
   require flow_check.begins_at(flow, touch.node, address), solver.state_at(address) == state
   claim holds(verdict_for(state, touch.own), program, shape, address)
 
   lane = touch.own.trailing_zeros()
-  prove lane < lanes.lines.size and lanes.lines[lane] == address / shape.line_words
-  state_has_every_path(solver, program, shape, flow, accesses, lanes, lane, state, address)
+  prove lane < batch.lines.size and batch.lines[lane] == address / shape.line_words
+  state_has_every_path(solver, program, shape, flow, accesses, batch, lane, state, address)
 }
 
 proof fn verdict_is_sound(
   solver: Solver,
   flow: Flow,
   accesses: [Access],
-  lanes: Batch,
+  batch: Batch,
   touch: Touch,
   state: Effect,
 ) {
-  require if is_sorted(accesses) { lanes.is_right(accesses) }
-  require solver.is_for(flow), solver.is_solved(), solver.fetches_by(lanes.touches)
-  require lanes.touches.has(touch), touch.own != 0
+  require if is_sorted(accesses) { batch.is_right(accesses) }
+  require solver.is_for(flow), solver.is_solved(), solver.fetches_by(batch.touches)
+  require batch.touches.has(touch), touch.own != 0
   require every address: Address {
     if flow_check.begins_at(flow, touch.node, address) { solver.state_at(address) == state }
   }
@@ -168,7 +168,7 @@ proof fn verdict_is_sound(
     }
   } by {
     if flow.nodes.get(touch.node)?.stretch is some(stretch) {
-      verdict_holds(solver, program, shape, flow, accesses, lanes, touch, state, stretch.start)
+      verdict_holds(solver, program, shape, flow, accesses, batch, touch, state, stretch.start)
     }
   }
 }
