@@ -3,7 +3,7 @@ import ./between_model
 import ./cache_shape { Shape }
 import ./count_model
 import ./critical { CriticalPath }
-import ./emulator
+import ./emulator { no_traffic, one_word_cache }
 import ./helpers {
   assembled, counted_program, random_critical, random_program, random_shape, steady_program,
 }
@@ -167,7 +167,7 @@ test "no conflict in a steady program weighs more than its routines really fetch
 
   // With a cache of one word, every fetch misses.
   var fetches = List.filled(program.routines.size, Map<Size, Int>())  // By routine and line.
-  for address in emulator.run(program, 1, 1).missed {
+  for address in emulator.run(program, one_word_cache, no_traffic).missed() {
     fetches[program.routine_at(address)].increment(address / shape.line_words)
   }
 

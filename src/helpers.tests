@@ -219,7 +219,10 @@ pub fn random_critical(edit rng: Rng, program: Image) -> Size {
   }
 }
 
-pub fn random_input(edit rng: Rng) -> List<u16> { List.filled_by(500, _ => u16(rng.below(2))) }
+// Zeros and ones for port 0, which is the only one that a counted program reads.
+pub fn random_input(edit rng: Rng) -> Traffic {
+  Traffic { by_port: [List.filled_by(500, _ => u16(rng.below(2)))] }
+}
 
 // Mostly zeros and ones, which choose among branches and a table's entries. The rest are at edges.
 fn random_value(edit rng: Rng) -> u16 {

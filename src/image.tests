@@ -1,6 +1,6 @@
 import random
 import ./cache
-import ./emulator
+import ./emulator { one_word_cache }
 import ./helpers {
   assembled, counted_program, random_critical, random_input, random_shape, random_traffic,
   replayable_program,
@@ -110,7 +110,8 @@ test "a padded program is valid, and does what the original did" (seed: u64, gap
 
   expect image_file.decode(image_file.encode(padded)) == padded
   input = random_input(edit rng)
-  expect emulator.run(padded, 4, 4, input).output == emulator.run(original, 4, 4, input).output
+  expect emulator.run(padded, one_word_cache, input).output
+    == emulator.run(original, one_word_cache, input).output
 }
 
 test "taking padding out of a gap is as if it had never been put there" (seed: u64) {

@@ -1,5 +1,5 @@
 import random
-import ./emulator
+import ./emulator { one_word_cache }
 import ./helpers { assembled, random_traffic, replayable_program }
 
 // Runs main until it stops. Returns why, and what's then in r0.
@@ -55,10 +55,10 @@ test "it fetches and writes just what the emulator does" (seed: u64) {
   set_time_limit(120s)
   var rng = random.new(seed)
   (program, traffic) = (replayable_program(edit rng), random_traffic(edit rng))
-  expected = emulator.run(program, 1, 1, ports: traffic.by_port, steps: 500)
+  expected = emulator.run_at_most(program, one_word_cache, traffic, steps: 500)
 
   var machine = Machine.new(program, traffic), output = List<(u16, u16)>(), stop: Stop? = none
-  for (address, _) in expected.fetched {
+  for address in expected.path() {
     expect stop is none and machine.address == address
     instruction = program.code[address]
     if instruction.opcode is :output {
@@ -69,6 +69,9 @@ test "it fetches and writes just what the emulator does" (seed: u64) {
   }
 
   expect output == expected.output
-  expect (stop is none) == expected.is_cut_short
-  expect expected.starved == if stop is some(:starved(port)) { some(port) } else { none }
+  expect expected.ending == match stop {
+    some(:halted) => :halted
+    some(:starved(port)) => :starved(port)
+    none => :out_of_steps
+  }
 }

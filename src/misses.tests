@@ -3,12 +3,13 @@ import ./between_model
 import ./bounded_runs
 import ./cache_shape { Shape }
 import ./count_model
-import ./emulator
+import ./emulator { no_traffic, one_word_cache }
 import ./helpers {
   assembled, counted_program, mixed_program, random_critical, random_input, random_program,
   random_shape, steady_program,
 }
 import ./image { Image, Length }
+import ./traffic { Traffic }
 
 fn counted(program: Image, shape: Shape, root: Str = "main") -> Misses {
   flow = Flow.new(program, shape.line_words)
@@ -128,7 +129,7 @@ test "no line really misses more in one run than that run's part of its count" (
   for critical in [program.routine_at(program.entry), random_critical(edit rng, program)] {
     misses = counted(program, shape, program.routines[critical].name)
     weighed_runs = if between_model.addresses(program, critical).is_empty() { 1 } else { 10 }
-    for missed in emulator.run(program, shape.slots, shape.line_words, input, critical).by_run {
+    for missed in emulator.run(program, shape, input).missed_by_run(program.routines[critical]) {
       for line, times in times_by_line(missed, shape) {
         expect times <= (misses.by_line.get(line) else 0).ceil_div(weighed_runs)
       }
@@ -153,11 +154,10 @@ test "no line really misses more than its count in any ten runs in a row" (seed:
   set_time_limit(120s)
   var rng = random.new(seed)
   (program, shape) = (counted_program(edit rng), random_shape(edit rng))
-  input = random_input(edit rng)
+  real = emulator.run(program, shape, random_input(edit rng))
 
-  for critical, routine in program.routines {
-    runs = emulator.run(program, shape.slots, shape.line_words, input, critical).by_run
-    expect_within_counts(program, shape, routine.name, runs)
+  for routine in program.routines {
+    expect_within_counts(program, shape, routine.name, real.missed_by_run(routine))
   }
 }
 
@@ -168,13 +168,13 @@ test "ten runs in a row keep to the count on any path through tangled code" (
   set_time_limit(120s)
   var rng = random.new(seed)
   (program, shape) = (random_program(edit rng, 5, 12, is_recursive), random_shape(edit rng))
-  for critical, routine in program.routines {
+  for routine in program.routines {
     input = random_input(edit rng)
-    runs = emulator.run(program, shape.slots, shape.line_words, input, critical, true).by_run
+    runs = emulator.wander(program, shape, input).missed_by_run(routine)
 
     // A run keeps to the bounds on loops and recursion if it fetches nothing more than ten times.
     // With a cache of one word, every fetch misses, unless it jumped to itself.
-    fetches = emulator.run(program, 1, 1, input, critical, true).by_run
+    fetches = emulator.wander(program, one_word_cache, input).missed_by_run(routine)
     too_long = fetches.find_where(run => run.any(address => run.count(at => at == address) > 10))
     expect_within_counts(program, shape, routine.name, runs[..(too_long else runs.size)])
   }
@@ -187,7 +187,7 @@ test "no line misses more than its count within the bounds, however loops and re
   var rng = random.new(seed)
   for program in [random_program(edit rng, rng.between(1, 5), 8, true), mixed_program(edit rng)] {
     // With a cache of one word, nearly every fetch misses, so no weight can hide behind a hit.
-    for shape in [random_shape(edit rng), Shape { slots: 1, line_words: 1 }] {
+    for shape in [random_shape(edit rng), one_word_cache] {
       critical = random_critical(edit rng, program)
       counts = counted(program, shape, program.routines[critical].name).by_line
       real = bounded_runs.most_misses(edit rng, program, shape.slots, shape.line_words, critical)
@@ -197,25 +197,25 @@ test "no line misses more than its count within the bounds, however loops and re
 }
 
 // Ten runs of `handler` really have `real` misses, and keep to its counts.
-fn expect_ten_runs_within_counts(handler: Str, shape: Shape, input: [u16], real: Int) {
+fn expect_ten_runs_within_counts(handler: Str, shape: Shape, input: Traffic, real: Int) {
   program =
     assembled("routine main|set r9 10|frame:|call handler|subi r9 1|jnz r9 frame|halt|{handler}")
-  runs = emulator.run(program, shape.slots, shape.line_words, input, 1).by_run
+  runs = emulator.run(program, shape, input).missed_by_run(program.routines[1])
   expect runs.sum(missed => missed.size) == real
   expect_within_counts(program, shape, "handler", runs)
 }
 
 test "the count covers ten recursive calls that each make ten passes of a loop" {
   handler = "routine handler|in r0 0|jz r0 words|call handler|words:|in r0 0|jnz r0 words|ret"
-  input = List.filled_by(1100, index => u16(Int(index % 10 != 9)))
-  expect_ten_runs_within_counts(handler, Shape { slots: 1, line_words: 1 }, input, 2390)
+  input = Traffic { by_port: [List.filled_by(1100, index => u16(Int(index % 10 != 9)))] }
+  expect_ten_runs_within_counts(handler, one_word_cache, input, 2390)
 }
 
 test "the count covers nested loops around a recursive call that's never made" {
   handler = "routine handler|call read|set r1 10|a:|set r2 10|b:|set r3 10|c:|call read"
     + "|subi r3 1|jnz r3 c|subi r2 1|jnz r2 b|subi r1 1|jnz r1 a|call read|ret"
     + "|routine read|jz r0 ok|call handler|ok:|ret"
-  expect_ten_runs_within_counts(handler, Shape { slots: 4, line_words: 2 }, [], 22_250)
+  expect_ten_runs_within_counts(handler, Shape { slots: 4, line_words: 2 }, no_traffic, 22_250)
 }
 
 // In longer lines, a fetch that only misses on a loop's first pass can count for every pass.
@@ -226,7 +226,7 @@ test "with one word in a line, a steady program's runs miss just as they're coun
   critical = random_critical(edit rng, program)
 
   counts = counted(program, shape, program.routines[critical].name).by_line
-  runs = emulator.run(program, shape.slots, 1, watched: critical).by_run
+  runs = emulator.run(program, shape, no_traffic).missed_by_run(program.routines[critical])
   in_all = times_by_line(runs.flat_map(missed => missed), shape)
   if runs.size <= 10 {
     expect counts == in_all
@@ -246,7 +246,7 @@ test "a steady program's line misses just as it's counted, if no fetch of it is 
   var rng = random.new(seed)
   (program, shape) = (steady_program(edit rng), random_shape(edit rng))
   misses = counted(program, shape)
-  real = times_by_line(emulator.run(program, shape.slots, shape.line_words).missed, shape)
+  real = times_by_line(emulator.run(program, shape, no_traffic).missed(), shape)
 
   verdicts = cache.classify(program, shape)
   for line, fetches in verdicts.chunks(shape.line_words).list() {
@@ -256,7 +256,6 @@ test "a steady program's line misses just as it's counted, if no fetch of it is 
 
 test "the count is exact for a long loop that runs ten times" {
   program = assembled("routine main|set r1 10|top:|{"nop|".repeat(197)}subi r1 1|jnz r1 top|halt")
-  slots = each(1, 3, 64, 150, 201)
-  expect counted(program, Shape { slots, line_words: 1 }).total
-    == emulator.run(program, slots, 1).missed.size
+  shape = Shape { slots: each(1, 3, 64, 150, 201), line_words: 1 }
+  expect counted(program, shape).total == emulator.run(program, shape, no_traffic).missed().size
 }

@@ -14,8 +14,12 @@ fn random_trace(edit rng: Rng) -> Trace {
   }
 
   (program, shape) = (counted_program(edit rng), random_shape(edit rng))
-  fetched = emulator.run(program, shape.slots, shape.line_words, random_input(edit rng)).fetched
-  Trace { program, shape, path: fetched.map(each => each.0), hits: fetched.map(each => each.1) }
+  outcome = emulator.run(program, shape, random_input(edit rng))
+
+  // The claim goes back over the whole path at each step, so only the start of it is kept.
+  fetches = outcome.fetches.first_items(100)
+  path = fetches.map(fetch => Address(fetch.address))
+  Trace { program, shape, path, hits: fetches.map(fetch => fetch.is_hit) }
 }
 
 test "the claims' paths and cache are the emulator's" (seed: u64) {

@@ -87,14 +87,7 @@ fn Case.random(edit rng: Rng) -> Case {
 fn Case.replay(self) -> Replay { Replay.new(@program, @shape, @critical, @workload) }
 
 fn Case.emulate(self) -> emulator.Outcome {
-  emulator.run(
-    @program,
-    @shape.slots,
-    @shape.line_words,
-    watched: @critical,
-    ports: @workload.traffic.by_port,
-    steps: @workload.steps,
-  )
+  emulator.run_at_most(@program, @shape, @workload.traffic, @workload.steps)
 }
 
 // By fetch: whether the critical routine is among those that have been called and haven't returned.
@@ -114,14 +107,15 @@ test "the fetches, the misses and the runs are exactly the emulator's" (seed: u6
   var rng = random.new(seed)
   case = Case.random(edit rng)
   (replay, real) = (case.replay(), case.emulate())
-  expect (replay.stop is none) == real.is_cut_short
-  expect replay.by_run == real.by_run.map(missed => Int(missed.size))
-  expect replay.total == real.by_run.sum(missed => missed.size)
+  runs = real.missed_by_run(case.program.routines[case.critical])
+  expect (replay.stop is none) == (real.ending is :out_of_steps)
+  expect replay.by_run == runs.map(missed => Int(missed.size))
+  expect replay.total == runs.sum(missed => missed.size)
 
-  path = real.fetched.map(each => Int(each.0))
+  (path, missed) = (real.path(), real.missed())
   for address in 0..case.program.code.size {
     expect replay.fetches[address] == path.count(each => each == address)
-    expect replay.misses[address] == real.missed.count(each => each == address)
+    expect replay.misses[address] == missed.count(each => each == address)
   }
 
   var was_run = List.filled(case.program.routines.size, false)
@@ -165,7 +159,7 @@ test "the conflicts are exactly those of a plain model" (seed: u64) {
   set_time_limit(120s)
   var rng = random.new(seed)
   case = Case.random(edit rng)
-  path = case.emulate().fetched.map(each => Int(each.0))
+  path = case.emulate().path()
   expect case.replay().tally.ranked() == case.conflicts(path)
 }
 

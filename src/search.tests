@@ -1,6 +1,7 @@
 import random { Rng }
+import ./assembler
 import ./count_model
-import ./emulator
+import ./emulator { no_traffic, one_word_cache }
 import ./helpers {
   assembled, counted_program, random_critical, random_input, random_program, random_shape,
   random_traffic, replayable_program, steady_program,
@@ -8,7 +9,7 @@ import ./helpers {
 import ./image { Image }
 import ./replay { Workload }
 import ./survey { Question, Survey }
-import ./assembler
+import ./traffic { Traffic }
 
 fn plan_for(program: Image, shape: Shape, allowance: Size) -> Plan {
   Plan.new(program, Question { shape, critical: program.routine_at(program.entry) }, allowance)
@@ -149,7 +150,8 @@ test "each move lowers the count, and the result does what the original did" (se
   for move in plan.moves { expect move.misses < replace(edit count, move.misses) }
   expect plan.image.code.size - program.code.size <= spare
   input = random_input(edit rng)
-  expect emulator.run(plan.image, 1, 1, input).output == emulator.run(program, 1, 1, input).output
+  expect emulator.run(plan.image, one_word_cache, input).output
+    == emulator.run(program, one_word_cache, input).output
 }
 
 // A loop that calls one long routine and some short ones, which together nearly fill the cache.
@@ -223,9 +225,9 @@ test "with one word in a line, each move really saves a steady program some miss
   var plan = plan_for(program, shape, 1000)
   _ = improve(edit plan, 20)
 
-  var before = emulator.run(program, shape.slots, 1).missed.size
+  var before = emulator.run(program, shape, no_traffic).missed().size
   for padded in layouts(plan) {
-    after = emulator.run(padded, shape.slots, 1).missed.size
+    after = emulator.run(padded, shape, no_traffic).missed().size
     expect after < replace(edit before, after)
   }
 }
@@ -241,19 +243,12 @@ test "with traffic, each move really saves misses during runs, and changes no ou
   _ = improve(edit plan, 20)
   expect plan.image.code.size - program.code.size <= spare
 
-  real = ([program] + layouts(plan)).map(layout => {
-    emulator.run(
-      layout,
-      shape.slots,
-      shape.line_words,
-      [],
-      critical,
-      ports: traffic.by_port,
-      steps: steps,
-    )
+  images = [program] + layouts(plan)
+  real = images.map(layout => emulator.run_at_most(layout, shape, traffic, steps))
+  counts = List.filled_by(images.size, index => {
+    real[index].missed_by_run(images[index].routines[critical]).sum(missed => missed.size)
   })
 
-  counts = real.map(outcome => outcome.by_run.sum(missed => missed.size))
   expect counts.last() == plan.survey.total()
   for index, move in plan.moves {
     expect move.misses == counts[index + 1] and move.misses < counts[index]
@@ -266,17 +261,17 @@ const link_source: [u8] = embed "../examples/link.s"
 test "the padded radio link really does miss less" {
   program = assembler.assemble(link_source.utf8_lossy())
   critical = program.find_named("handle_frame") else panic("the example has a frame handler")
-  var plan = Plan.new(program, Question { shape: Shape { slots: 16, line_words: 4 }, critical }, 32)
+  shape = Shape { slots: 16, line_words: 4 }
+  var plan = Plan.new(program, Question { shape, critical }, 32)
   _ = improve(edit plan, 100)
 
   // The radio locks at once, and then delivers the same quote a hundred times.
-  var input: List<u16> = [1]
-  for _ in 0..100 { input.extend([1, 3, 7, 100, 101, 0x830c]) }
-  (before, after) = (emulator.run(program, 16, 4, input), emulator.run(plan.image, 16, 4, input))
+  input = Traffic.parse("1 1\n" + "0 1 3 7 100 101 0x830c\n".repeat(100))
+  (before, after) = (emulator.run(program, shape, input), emulator.run(plan.image, shape, input))
   expect before.output.count(((port, _)) => port == 3) == 300 and after.output == before.output
 
   // Before, each word costs at least four misses. Afterwards, a frame has four in all. Those are
   // from the conflict that's left between on_quote and checksum.
-  expect before.missed.size >= 4 * 300
-  expect after.missed.size == 4 * 99 + Set.of(after.missed).size
+  expect before.missed().size >= 4 * 300
+  expect after.missed().size == 4 * 99 + Set.of(after.missed()).size
 }
