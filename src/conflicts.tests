@@ -5,7 +5,7 @@ import ./count_model
 import ./critical { CriticalPath }
 import ./emulator { no_traffic, one_word_cache }
 import ./helpers {
-  assembled, counted_program, random_critical, random_program, random_shape, steady_program,
+  assembled, counted_program, idle, random_critical, random_program, random_shape, steady_program,
 }
 import ./image { Image, Length }
 import ./model
@@ -32,24 +32,19 @@ fn described(source: Str, slots: Length, critical: Size = 0) -> Text {
     .join(", ")
 }
 
-// Each routine fills one line.
-fn leaves(names: Str) -> Text {
-  names.words().map(name => "routine {name}|nop|nop|nop|ret").join("|")
-}
-
 test "two routines that a loop calls evict each other only if they share a slot" {
-  source = "routine main|top:|call f|call g|jz r0 top|halt|{leaves("f x g")}"
+  source = "routine main|top:|call f|call g|jz r0 top|halt|{idle("f x g", 4)}"
   expect described(source, 2) == "f<>g 18"
   expect described(source, 4) == ""
 }
 
 test "with three in a slot, each is evicted by the one that's called next" {
-  source = "routine main|top:|call f|call g|call h|jump top|{leaves("f x g y h")}"
+  source = "routine main|top:|call f|call g|call h|jump top|{idle("f x g y h", 4)}"
   expect described(source, 2) == "f<g 9, f>h 9, g<h 9"
 }
 
 test "evicting a routine that won't run again is no conflict" {
-  source = "routine main|call f|top:|call g|jz r0 top|halt|{leaves("f x g")}"
+  source = "routine main|call f|top:|call g|jz r0 top|halt|{idle("f x g", 4)}"
   expect described(source, 2) == ""
 }
 
@@ -59,13 +54,13 @@ test "a loop that's larger than the cache evicts itself" {
 
 test "a shared line's victims are the routines that may miss in it" {
   // f and g share a line, which h evicts. Only the one that's called first misses in it.
-  rest = "jump top|routine f|nop|ret|routine g|nop|ret|{leaves("x h")}"
+  rest = "jump top|routine f|nop|ret|routine g|nop|ret|{idle("x h", 4)}"
   expect described("routine main|top:|call f|call g|call h|{rest}", 2) == "f<>h 18"
   expect described("routine main|top:|call g|call f|call h|{rest}", 2) == "g<>h 18"
 }
 
 test "a routine between runs is never a victim, even in a line that the path shares" {
-  rest = "routine f|nop|ret|routine g|nop|ret|{leaves("x h")}"
+  rest = "routine f|nop|ret|routine g|nop|ret|{idle("x h", 4)}"
   source = "routine main|top:|call f|call h|call g|call h|{"nop|".repeat(7)}jump top|{rest}"
   expect described(source, 2, 1) == "f<h 9"
 }
@@ -74,12 +69,12 @@ test "a routine between runs is taken to miss ten times, however busy either one
   // f's two lines evict each other a hundred times, and g's first evicts f's last.
   f = "routine f|top:|{"nop|".repeat(9)}jz r0 top|nop|ret"
   source =
-    "routine main|top:|call f|call g|nop|jump top|{f}|{leaves("x")}|routine g|top:|jz r0 top|ret"
+    "routine main|top:|call f|call g|nop|jump top|{f}|{idle("x", 4)}|routine g|top:|jz r0 top|ret"
   expect described(source, 2, 1) == "f<>f 198, f<g 10, main>f 9"
 }
 
 test "a routine that evicts once isn't blamed like the busy one in its line" {
-  rest = "routine f|nop|ret|routine g|nop|ret|{leaves("x y h")}"
+  rest = "routine f|nop|ret|routine g|nop|ret|{idle("x y h", 4)}"
   source = "routine main|top:|call f|call h|jz r0 top|call g|{"nop|".repeat(3)}halt|{rest}"
   expect described(source, 3) == "f<>h 19, g<>h 2"  // g adds 1 as evictor, and 1 as victim.
 }
@@ -154,7 +149,7 @@ test "the evictions are exactly those that trying every path gives" (seed: u64) 
 
 test "the evictions are exact for a path that takes several batches" {
   set_time_limit(120s)
-  long = ["f", "g", "h"].map(name => "routine {name}|{"nop|".repeat(100)}ret").join("|")
+  long = idle("f g h", 101)
   program = assembled("routine main|top:|call f|call g|call h|jz r0 top|halt|{long}")
   expect_model_conflicts(program, Shape { slots: each(1, 50, 120), line_words: 2 }, 0)
 }

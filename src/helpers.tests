@@ -9,6 +9,11 @@ import ./traffic { Traffic }
 // Assembles a program that's written with `|` between its lines.
 pub fn assembled(source: Str) -> Image { assembler.assemble(source.replace("|", "\n")) }
 
+// The source of a routine for each of the names, which has this many words and does nothing.
+pub fn idle(names: Str, words: Size) -> Text {
+  names.words().map(name => "routine {name}|{"nop|".repeat(words - 1)}ret").join("|")
+}
+
 // Joins the lines with any mix of endings, and gives some a comment. The last may have no ending,
 // and the first a byte-order mark.
 pub fn with_random_endings(edit rng: Rng, lines: [Text]) -> Text {

@@ -1,7 +1,7 @@
 // These tests run the real main on a simulated machine.
 import random
 import server/scenarios { CommandResult, read_file, read_file_bytes, run_command, write_file }
-import ./helpers { counted_program }
+import ./helpers { counted_program, idle }
 
 // A loop that calls two routines. With 4 slots of 8 bytes, they compete for one of them.
 const source = """
@@ -227,9 +227,6 @@ test "a crash never leaves half an image" with scenarios {
     scenarios.check_all_or_nothing("pad a.img -o b.img {shape} --allowance 8")
   })
 }
-
-// A routine of this many words, which does nothing.
-fn idle(name: Str, words: Size) -> Text { "routine {name}|{"nop|".repeat(words - 1)}ret" }
 
 // Makes NAME.img from routines that are written with `|` between their lines.
 fn make_image(name: Str, routines: [Text]) {

@@ -5,7 +5,7 @@ import ./cache_shape { Shape }
 import ./count_model
 import ./emulator { no_traffic, one_word_cache }
 import ./helpers {
-  assembled, counted_program, mixed_program, random_critical, random_input, random_program,
+  assembled, counted_program, idle, mixed_program, random_critical, random_input, random_program,
   random_shape, steady_program,
 }
 import ./image { Image, Length }
@@ -25,10 +25,8 @@ fn by_line(source: Str, slots: Length, root: Str = "main") -> List<Int> {
   List.filled_by(program.code.size.ceil_div(4), line => misses.by_line.get(line) else 0)
 }
 
-fn leaf(name: Str) -> Text { "routine {name}|nop|nop|nop|ret" }
-
 test "a line that stays cached counts once, and rivals in a loop count on every pass" {
-  source = "routine main|top:|call f|call g|jz r0 top|halt|{leaf("f")}|{leaf("x")}|{leaf("g")}"
+  source = "routine main|top:|call f|call g|jz r0 top|halt|{idle("f x g", 4)}"
   expect by_line(source, 4) == [1, 1, 0, 1]
   expect by_line(source, 2) == [1, 10, 0, 10]
 }
@@ -40,7 +38,7 @@ test "loops that follow each other aren't rivals" {
 
 test "an inner loop with no rival counts once for each pass of the outer loop" {
   spin = "routine f|top:|nop|nop|jz r0 top|ret"
-  source = "routine main|top:|call f|call g|jz r0 top|halt|{spin}|{leaf("x")}|{leaf("g")}"
+  source = "routine main|top:|call f|call g|jz r0 top|halt|{spin}|{idle("x g", 4)}"
   expect by_line(source, 2) == [1, 10, 0, 10]
 }
 
@@ -55,12 +53,12 @@ test "a line that's certainly cached before the path begins doesn't count" {
 }
 
 test "a fetch has one verdict, so it counts even if it only misses off the path" {
-  source = "routine main|call f|call g|nop|halt|{leaf("f")}|routine g|call f|nop|nop|ret"
+  source = "routine main|call f|call g|nop|halt|{idle("f", 4)}|routine g|call f|nop|nop|ret"
   expect by_line(source, 4, "g") == [0, 1, 1]
 }
 
 test "a rival off the path costs a fetch in each run, but only if it's between runs" {
-  rest = "halt|routine f|top:|nop|nop|jz r0 top|ret|{leaf("x")}|{leaf("g")}"
+  rest = "halt|routine f|top:|nop|nop|jz r0 top|ret|{idle("x g", 4)}"
   expect by_line("routine main|top:|call f|call g|jz r0 top|{rest}", 2, "f") == [0, 10, 0, 0]
   expect by_line("routine main|call g|top:|call f|jz r0 top|{rest}", 2, "f") == [0, 1, 0, 0]
   expect by_line("routine main|top:|call f|jz r0 top|call g|{rest}", 2, "f") == [0, 1, 0, 0]
@@ -88,7 +86,7 @@ test "each line's count is the plain model's, for any critical path" (seed: u64)
 
 test "the counts are the plain model's for a path that takes several batches" {
   set_time_limit(120s)
-  spin = "routine f|top:|{"nop|".repeat(50)}jz r0 top|ret|routine g|{"nop|".repeat(90)}ret"
+  spin = "routine f|top:|{"nop|".repeat(50)}jz r0 top|ret|{idle("g", 91)}"
   program = assembled("routine main|top:|call f|call g|jz r0 top|halt|{spin}")
   expect_model_counts(program, Shape { slots: each(1, 60, 100), line_words: 1 }, 0)
 }

@@ -1,13 +1,11 @@
 import ./cache_shape { Shape }
-import ./helpers { assembled }
+import ./helpers { assembled, idle }
 import ./isa
 
 // With 4 slots of 2 words, a and b share slot 2. One line of padding takes b to the free slot 3.
 fn rivals() -> Image {
-  assembled(
-    "routine main|top:|call a|call b|jnz r1 top|halt|routine a|nop|ret"
-      + "|routine unused|nop|nop|nop|nop|nop|ret|routine b|nop|ret"
-  )
+  callees = "{idle("a", 2)}|{idle("unused", 6)}|{idle("b", 2)}"
+  assembled("routine main|top:|call a|call b|jnz r1 top|halt|{callees}")
 }
 
 const question = Question { shape: Shape { slots: 4, line_words: 2 }, critical: 0 }

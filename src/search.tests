@@ -3,7 +3,7 @@ import ./assembler
 import ./count_model
 import ./emulator { no_traffic, one_word_cache }
 import ./helpers {
-  assembled, counted_program, random_critical, random_input, random_program, random_shape,
+  assembled, counted_program, idle, random_critical, random_input, random_program, random_shape,
   random_traffic, replayable_program, steady_program,
 }
 import ./image { Image }
@@ -19,8 +19,7 @@ fn plan_for(program: Image, shape: Shape, allowance: Size) -> Plan {
 fn stacked(count: Size, size: Size, spacing: Size) -> Image {
   calls = List.filled_by(count, index => "call r{index}|").join("")
   routines = List.filled_by(count, index => {
-    "|routine r{index}|{"nop|".repeat(size - 1)}ret"
-      + "|routine unused{index}|{"nop|".repeat(spacing - size - 1)}ret"
+    "|{idle("r{index}", size)}|{idle("unused{index}", spacing - size)}"
   })
 
   assembled("routine main|top:|{calls}jnz r1 top|halt{routines.join("")}")
@@ -46,8 +45,8 @@ test "the smallest gap that works is found between the sizes that are weighed fi
 test "a cache's few free slots are found, however large the allowance is" {
   // main and big take all but the last two slots. small has to move by 13 to reach them.
   program = assembled(
-    "routine main|top:|call big|call small|jump top|routine big|{"nop|".repeat(122)}ret"
-      + "|routine unused|{"nop|".repeat(114)}ret|routine small|nop|ret"
+    "routine main|top:|call big|call small|jump top|{idle("big", 123)}"
+      + "|{idle("unused", 115)}|{idle("small", 2)}"
   )
 
   var plan = plan_for(program, Shape { slots: 128, line_words: 1 }, each(13, 16, 127, 1000))
@@ -78,8 +77,7 @@ test "scarce padding isn't spent on a slight gain in the heaviest conflict" {
   // The long routines a and b share 30 slots. In the inner loop, c and d share one.
   program = assembled(
     "routine main|top:|call a|call b|inner:|call c|call d|jnz r1 inner|jnz r2 top|halt"
-      + "|routine c|ret|routine a|{"nop|".repeat(29)}ret|routine unused|{"nop|".repeat(32)}ret"
-      + "|routine d|ret|routine b|{"nop|".repeat(29)}ret"
+      + "|{idle("c", 1)}|{idle("a", 30)}|{idle("unused", 33)}|{idle("d", 1)}|{idle("b", 30)}"
   )
 
   var plan = plan_for(program, Shape { slots: 64, line_words: 1 }, 1)
@@ -165,8 +163,8 @@ fn crowded(edit rng: Rng, shape: Shape) -> Image {
   var calls = "", routines = ""
   for index, size in sizes {
     calls.add("call r{index}|")
-    routines.add("|routine r{index}|{"nop|".repeat(size - 1)}ret")
-    routines.add("|routine unused{index}|{"nop|".repeat(rng.below(words))}ret")
+    routines.add("|{idle("r{index}", size)}")
+    routines.add("|{idle("unused{index}", rng.between(1, words))}")
   }
 
   assembled("routine main|top:|{calls}jump top{routines}")
