@@ -2,67 +2,51 @@ import random
 import ./between_model
 import ./cache_shape { Shape }
 import ./count_model
-import ./critical { CriticalPath }
 import ./emulator { no_traffic, one_word_cache }
 import ./helpers {
-  assembled, counted_program, idle, random_critical, random_program, random_shape, steady_program,
+  assembled, counted_program, described, estimated, idle, random_critical, random_program,
+  random_shape, steady_program,
 }
 import ./image { Image, Length }
 import ./model
 
-fn misses_and_conflicts(program: Image, shape: Shape, critical: Size) -> (Misses, List<Conflict>) {
-  flow = Flow.new(program, shape.line_words)
-  accesses = batch.accesses_of(flow, shape)
-  path = CriticalPath.new(flow, critical)
-  counted = misses.count(flow, path, accesses)
-  (counted, find(flow, path, counted, accesses))
-}
-
-// As in "f<>g 18" if each evicts the other, with lines of four words.
-fn described(source: Str, slots: Length, critical: Size = 0) -> Text {
+// With lines of four words.
+fn conflicts_in(source: Str, slots: Length, critical: Size = 0) -> Text {
   program = assembled(source)
-  (_, conflicts) = misses_and_conflicts(program, Shape { slots, line_words: 4 }, critical)
-  conflicts
-    .map(each => {
-      left = if each.second_evicts_first { "<" } else { "" }
-      right = if each.first_evicts_second { ">" } else { "" }
-      (first, second) = (program.routines[each.first].name, program.routines[each.second].name)
-      "{first}{left}{right}{second} {each.weight}"
-    })
-    .join(", ")
+  described(program, estimated(program, Shape { slots, line_words: 4 }, critical).conflicts())
 }
 
 test "two routines that a loop calls evict each other only if they share a slot" {
   source = "routine main|top:|call f|call g|jz r0 top|halt|{idle("f x g", 4)}"
-  expect described(source, 2) == "f<>g 18"
-  expect described(source, 4) == ""
+  expect conflicts_in(source, 2) == "f<>g 18"
+  expect conflicts_in(source, 4) == ""
 }
 
 test "with three in a slot, each is evicted by the one that's called next" {
   source = "routine main|top:|call f|call g|call h|jump top|{idle("f x g y h", 4)}"
-  expect described(source, 2) == "f<g 9, f>h 9, g<h 9"
+  expect conflicts_in(source, 2) == "f<g 9, f>h 9, g<h 9"
 }
 
 test "evicting a routine that won't run again is no conflict" {
   source = "routine main|call f|top:|call g|jz r0 top|halt|{idle("f x g", 4)}"
-  expect described(source, 2) == ""
+  expect conflicts_in(source, 2) == ""
 }
 
 test "a loop that's larger than the cache evicts itself" {
-  expect described("routine main|top:|{"nop|".repeat(7)}jump top", 1) == "main<>main 18"
+  expect conflicts_in("routine main|top:|{"nop|".repeat(7)}jump top", 1) == "main<>main 18"
 }
 
 test "a shared line's victims are the routines that may miss in it" {
   // f and g share a line, which h evicts. Only the one that's called first misses in it.
   rest = "jump top|routine f|nop|ret|routine g|nop|ret|{idle("x h", 4)}"
-  expect described("routine main|top:|call f|call g|call h|{rest}", 2) == "f<>h 18"
-  expect described("routine main|top:|call g|call f|call h|{rest}", 2) == "g<>h 18"
+  expect conflicts_in("routine main|top:|call f|call g|call h|{rest}", 2) == "f<>h 18"
+  expect conflicts_in("routine main|top:|call g|call f|call h|{rest}", 2) == "g<>h 18"
 }
 
 test "a routine between runs is never a victim, even in a line that the path shares" {
   rest = "routine f|nop|ret|routine g|nop|ret|{idle("x h", 4)}"
   source = "routine main|top:|call f|call h|call g|call h|{"nop|".repeat(7)}jump top|{rest}"
-  expect described(source, 2, 1) == "f<h 9"
+  expect conflicts_in(source, 2, 1) == "f<h 9"
 }
 
 test "a routine between runs is taken to miss ten times, however busy either one is" {
@@ -70,13 +54,13 @@ test "a routine between runs is taken to miss ten times, however busy either one
   f = "routine f|top:|{"nop|".repeat(9)}jz r0 top|nop|ret"
   source =
     "routine main|top:|call f|call g|nop|jump top|{f}|{idle("x", 4)}|routine g|top:|jz r0 top|ret"
-  expect described(source, 2, 1) == "f<>f 198, f<g 10, main>f 9"
+  expect conflicts_in(source, 2, 1) == "f<>f 198, f<g 10, main>f 9"
 }
 
 test "a routine that evicts once isn't blamed like the busy one in its line" {
   rest = "routine f|nop|ret|routine g|nop|ret|{idle("x y h", 4)}"
   source = "routine main|top:|call f|call h|jz r0 top|call g|{"nop|".repeat(3)}halt|{rest}"
-  expect described(source, 3) == "f<>h 19, g<>h 2"  // g adds 1 as evictor, and 1 as victim.
+  expect conflicts_in(source, 3) == "f<>h 19, g<>h 2"  // g adds 1 as evictor, and 1 as victim.
 }
 
 // The conflicts by their pairs of routines, from what can be in each slot before each fetch.
@@ -124,9 +108,10 @@ fn model_conflicts(
 }
 
 fn expect_model_conflicts(program: Image, shape: Shape, critical: Size) {
-  (counted, conflicts) = misses_and_conflicts(program, shape, critical)
+  estimate = estimated(program, shape, critical)
+  conflicts = estimate.conflicts()
   answers = count_model.counts(program, shape.slots, shape.line_words, critical)
-    .filter(count => count.by_line == counted.by_line)
+    .filter(count => count.by_line == estimate.misses.by_line)
     .map(count => model_conflicts(program, shape, critical, count))
   by_pair = Map.of(conflicts, each => ((each.first, each.second), each))
   expect answers.has(by_pair)
@@ -166,7 +151,7 @@ test "no conflict in a steady program weighs more than its routines really fetch
     fetches[program.routine_at(address)].increment(address / shape.line_words)
   }
 
-  (_, conflicts) = misses_and_conflicts(program, shape, program.routine_at(program.entry))
+  conflicts = estimated(program, shape, program.routine_at(program.entry)).conflicts()
   for conflict in conflicts {
     var most = 0
     for line, times in fetches[conflict.first] {

@@ -1,9 +1,12 @@
 import random { Rng }
 import ./assembler
 import ./cache_shape { Shape }
+import ./conflicts { Conflict }
 import ./image { Image, Routine }
 import ./isa { Instruction, Opcode }
 import ./model
+import ./replay { Workload }
+import ./survey { Estimate, Question, Survey }
 import ./traffic { Traffic }
 
 // Assembles a program that's written with `|` between its lines.
@@ -12,6 +15,24 @@ pub fn assembled(source: Str) -> Image { assembler.assemble(source.replace("|", 
 // The source of a routine for each of the names, which has this many words and does nothing.
 pub fn idle(names: Str, words: Size) -> Text {
   names.words().map(name => "routine {name}|{"nop|".repeat(words - 1)}ret").join("|")
+}
+
+pub fn estimated(program: Image, shape: Shape, critical: Size) -> Estimate {
+  :estimated(estimate) =
+    Survey.new(program, Question { shape, critical }) else panic("only traffic is replayed")
+  estimate
+}
+
+// As in "f<>g 18, f>h 2", if f and g evict each other, and f evicts h.
+pub fn described(program: Image, found: [Conflict]) -> Text {
+  names = program.routines.map(routine => routine.name)
+  parts = found.map(each => {
+    left = if each.second_evicts_first { "<" } else { "" }
+    right = if each.first_evicts_second { ">" } else { "" }
+    "{names[each.first]}{left}{right}{names[each.second]} {each.weight}"
+  })
+
+  parts.join(", ")
 }
 
 // Joins the lines with any mix of endings, and gives some a comment. The last may have no ending,
@@ -268,4 +289,18 @@ fn in_a_loop(program: Image) -> Image {
 
   routine = Routine { name: "forever", start, size: 2 }
   Image.new(program.code + forever, program.routines + [routine], program.tables, start)
+}
+
+// All that a replay takes.
+pub data ReplayCase { program: Image, shape: Shape, critical: Size, workload: Workload }
+
+pub fn ReplayCase.random(edit rng: Rng) -> ReplayCase {
+  program = replayable_program(edit rng)
+  workload = Workload { traffic: random_traffic(edit rng), steps: rng.between(1, 600) }
+  (shape, critical) = (random_shape(edit rng), random_critical(edit rng, program))
+  ReplayCase { program, shape, critical, workload }
+}
+
+pub fn ReplayCase.question(self) -> Question {
+  Question { shape: @shape, critical: @critical, workload: @workload }
 }

@@ -5,22 +5,17 @@ import ./cache_shape { Shape }
 import ./count_model
 import ./emulator { no_traffic, one_word_cache }
 import ./helpers {
-  assembled, counted_program, idle, mixed_program, random_critical, random_input, random_program,
-  random_shape, steady_program,
+  assembled, counted_program, estimated, idle, mixed_program, random_critical, random_input,
+  random_program, random_shape, steady_program,
 }
 import ./image { Image, Length }
 import ./traffic { Traffic }
 
-fn counted(program: Image, shape: Shape, root: Str = "main") -> Misses {
-  flow = Flow.new(program, shape.line_words)
-  path = CriticalPath.new(flow, program.find_named(root) else panic("no such routine"))
-  count(flow, path, batch.accesses_of(flow, shape))
-}
-
 // Each line's count, in order of address, with lines of four words.
 fn by_line(source: Str, slots: Length, root: Str = "main") -> List<Int> {
   program = assembled(source)
-  misses = counted(program, Shape { slots, line_words: 4 }, root)
+  critical = program.find_named(root) else panic("no such routine")
+  misses = estimated(program, Shape { slots, line_words: 4 }, critical).misses
   expect misses.total == misses.by_line.values().sum()
   List.filled_by(program.code.size.ceil_div(4), line => misses.by_line.get(line) else 0)
 }
@@ -65,7 +60,7 @@ test "a rival off the path costs a fetch in each run, but only if it's between r
 }
 
 fn expect_model_counts(program: Image, shape: Shape, critical: Size) {
-  misses = counted(program, shape, program.routines[critical].name)
+  misses = estimated(program, shape, critical).misses
   answers = count_model.counts(program, shape.slots, shape.line_words, critical)
   expect answers.map(answer => copy answer.by_line).has(misses.by_line)
   expect misses.total == misses.by_line.values().sum()
@@ -125,7 +120,7 @@ test "no line really misses more in one run than that run's part of its count" (
   input = random_input(edit rng)
 
   for critical in [program.routine_at(program.entry), random_critical(edit rng, program)] {
-    misses = counted(program, shape, program.routines[critical].name)
+    misses = estimated(program, shape, critical).misses
     weighed_runs = if between_model.addresses(program, critical).is_empty() { 1 } else { 10 }
     for missed in emulator.run(program, shape, input).missed_by_run(program.routines[critical]) {
       for line, times in times_by_line(missed, shape) {
@@ -136,9 +131,9 @@ test "no line really misses more in one run than that run's part of its count" (
 }
 
 // `runs` has the addresses that missed in each run of the routine.
-fn expect_within_counts(program: Image, shape: Shape, root: Str, runs: [List<Int>]) {
+fn expect_within_counts(program: Image, shape: Shape, critical: Size, runs: [List<Int>]) {
   if runs.is_empty() { return }
-  misses = counted(program, shape, root)
+  misses = estimated(program, shape, critical).misses
   by_run = runs.map(missed => times_by_line(missed, shape))
   for first, in_first in by_run {
     for line, _ in in_first {
@@ -154,8 +149,8 @@ test "no line really misses more than its count in any ten runs in a row" (seed:
   (program, shape) = (counted_program(edit rng), random_shape(edit rng))
   real = emulator.run(program, shape, random_input(edit rng))
 
-  for routine in program.routines {
-    expect_within_counts(program, shape, routine.name, real.missed_by_run(routine))
+  for critical, routine in program.routines {
+    expect_within_counts(program, shape, critical, real.missed_by_run(routine))
   }
 }
 
@@ -166,7 +161,7 @@ test "ten runs in a row keep to the count on any path through tangled code" (
   set_time_limit(120s)
   var rng = random.new(seed)
   (program, shape) = (random_program(edit rng, 5, 12, is_recursive), random_shape(edit rng))
-  for routine in program.routines {
+  for critical, routine in program.routines {
     input = random_input(edit rng)
     runs = emulator.wander(program, shape, input).missed_by_run(routine)
 
@@ -174,7 +169,7 @@ test "ten runs in a row keep to the count on any path through tangled code" (
     // With a cache of one word, every fetch misses, unless it jumped to itself.
     fetches = emulator.wander(program, one_word_cache, input).missed_by_run(routine)
     too_long = fetches.find_where(run => run.any(address => run.count(at => at == address) > 10))
-    expect_within_counts(program, shape, routine.name, runs[..(too_long else runs.size)])
+    expect_within_counts(program, shape, critical, runs[..(too_long else runs.size)])
   }
 }
 
@@ -187,7 +182,7 @@ test "no line misses more than its count within the bounds, however loops and re
     // With a cache of one word, nearly every fetch misses, so no weight can hide behind a hit.
     for shape in [random_shape(edit rng), one_word_cache] {
       critical = random_critical(edit rng, program)
-      counts = counted(program, shape, program.routines[critical].name).by_line
+      counts = estimated(program, shape, critical).misses.by_line
       real = bounded_runs.most_misses(edit rng, program, shape.slots, shape.line_words, critical)
       for line, times in real { expect times <= (counts.get(line) else 0) }
     }
@@ -200,7 +195,7 @@ fn expect_ten_runs_within_counts(handler: Str, shape: Shape, input: Traffic, rea
     assembled("routine main|set r9 10|frame:|call handler|subi r9 1|jnz r9 frame|halt|{handler}")
   runs = emulator.run(program, shape, input).missed_by_run(program.routines[1])
   expect runs.sum(missed => missed.size) == real
-  expect_within_counts(program, shape, "handler", runs)
+  expect_within_counts(program, shape, 1, runs)
 }
 
 test "the count covers ten recursive calls that each make ten passes of a loop" {
@@ -223,7 +218,7 @@ test "with one word in a line, a steady program's runs miss just as they're coun
   (program, shape) = (steady_program(edit rng), Shape { slots: rng.between(1, 40), line_words: 1 })
   critical = random_critical(edit rng, program)
 
-  counts = counted(program, shape, program.routines[critical].name).by_line
+  counts = estimated(program, shape, critical).misses.by_line
   runs = emulator.run(program, shape, no_traffic).missed_by_run(program.routines[critical])
   in_all = times_by_line(runs.flat_map(missed => missed), shape)
   if runs.size <= 10 {
@@ -243,7 +238,7 @@ test "a steady program's line misses just as it's counted, if no fetch of it is 
   set_time_limit(120s)
   var rng = random.new(seed)
   (program, shape) = (steady_program(edit rng), random_shape(edit rng))
-  misses = counted(program, shape)
+  misses = estimated(program, shape, program.routine_at(program.entry)).misses
   real = times_by_line(emulator.run(program, shape, no_traffic).missed(), shape)
 
   verdicts = cache.classify(program, shape)
@@ -255,5 +250,6 @@ test "a steady program's line misses just as it's counted, if no fetch of it is 
 test "the count is exact for a long loop that runs ten times" {
   program = assembled("routine main|set r1 10|top:|{"nop|".repeat(197)}subi r1 1|jnz r1 top|halt")
   shape = Shape { slots: each(1, 3, 64, 150, 201), line_words: 1 }
-  expect counted(program, shape).total == emulator.run(program, shape, no_traffic).missed().size
+  expect estimated(program, shape, 0).misses.total
+    == emulator.run(program, shape, no_traffic).missed().size
 }

@@ -1,8 +1,8 @@
-import random { Rng }
+import random
 import ./cache
 import ./conflicts { Conflict }
 import ./emulator
-import ./helpers { assembled, random_critical, random_shape, random_traffic, replayable_program }
+import ./helpers { ReplayCase, assembled, described }
 import ./image { Length }
 
 // With lines of one word. The critical routine is f.
@@ -47,51 +47,32 @@ test "a routine that's only fetched outside the runs wasn't run" {
   expect replayed(source, 1).was_run == [false, true, false]
 }
 
-// As in "f>g 2", if f evicts g and not the other way around.
-fn blamed(source: Str, slots: Length) -> List<Text> {
-  names = assembled(source).routines.map(routine => routine.name)
-  replayed(source, slots).tally.ranked().map(each => {
-    left = if each.second_evicts_first { "<" } else { "" }
-    right = if each.first_evicts_second { ">" } else { "" }
-    "{names[each.first]}{left}{right}{names[each.second]} {each.weight}"
-  })
+fn blamed(source: Str, slots: Length) -> Text {
+  described(assembled(source), replayed(source, slots).tally.ranked())
 }
 
 test "an eviction is blamed from the first run's first fetch on" {
   // With five slots, g and h share the slot of f's first instruction.
   rest = "routine f|nop|call g|ret|routine unused|nop|ret|routine g|ret"
     + "|routine spare|nop|nop|nop|ret|routine h|ret"
-  expect blamed("routine main|call g|call f|halt|{rest}", 5) == ["f>g 1"]
-  expect blamed("routine main|call g|call h|call f|halt|{rest}", 5) == []
+  expect blamed("routine main|call g|call f|halt|{rest}", 5) == "f>g 1"
+  expect blamed("routine main|call g|call h|call f|halt|{rest}", 5) == ""
 }
 
 test "a routine between runs is blamed for what it evicts, but is never a victim" {
   source = "routine main|call f|call g|call f|call g|halt|routine f|ret"
     + "|routine unused|nop|nop|nop|nop|ret|routine g|ret"
-  expect blamed(source, 6) == ["f<g 1"]
+  expect blamed(source, 6) == "f<g 1"
 }
 
-type Case { program: Image, shape: Shape, critical: Size, workload: Workload }
+fn ReplayCase.replay(self) -> Replay { Replay.new(@program, @shape, @critical, @workload) }
 
-fn Case.random(edit rng: Rng) -> Case {
-  program = replayable_program(edit rng)
-  workload = Workload { traffic: random_traffic(edit rng), steps: rng.between(1, 600) }
-  Case {
-    program,
-    shape: random_shape(edit rng),
-    critical: random_critical(edit rng, program),
-    workload,
-  }
-}
-
-fn Case.replay(self) -> Replay { Replay.new(@program, @shape, @critical, @workload) }
-
-fn Case.emulate(self) -> emulator.Outcome {
+fn ReplayCase.emulate(self) -> emulator.Outcome {
   emulator.run_at_most(@program, @shape, @workload.traffic, @workload.steps)
 }
 
 // By fetch: whether the critical routine is among those that have been called and haven't returned.
-fn Case.during_runs(self, path: [Int]) -> List<Bool> {
+fn ReplayCase.during_runs(self, path: [Int]) -> List<Bool> {
   var callers = List<Size>()
   path.map(address => {
     routine = @program.routine_at(address)
@@ -105,7 +86,7 @@ fn Case.during_runs(self, path: [Int]) -> List<Bool> {
 test "the fetches, the misses and the runs are exactly the emulator's" (seed: u64) {
   set_time_limit(120s)
   var rng = random.new(seed)
-  case = Case.random(edit rng)
+  case = ReplayCase.random(edit rng)
   (replay, real) = (case.replay(), case.emulate())
   runs = real.missed_by_run(case.program.routines[case.critical])
   expect (replay.stop is none) == (real.ending is :out_of_steps)
@@ -127,7 +108,7 @@ test "the fetches, the misses and the runs are exactly the emulator's" (seed: u6
 }
 
 // Works each conflict out from the path alone, by looking back from every miss in a run.
-fn Case.conflicts(self, path: [Int]) -> List<Conflict> {
+fn ReplayCase.conflicts(self, path: [Int]) -> List<Conflict> {
   (in_run, lines) = (@during_runs(path), path.map(address => address / @shape.line_words))
   var blames = List<(Size, Size)>()  // An evictor and its victim.
   for step, line in lines {
@@ -158,7 +139,7 @@ fn Case.conflicts(self, path: [Int]) -> List<Conflict> {
 test "the conflicts are exactly those of a plain model" (seed: u64) {
   set_time_limit(120s)
   var rng = random.new(seed)
-  case = Case.random(edit rng)
+  case = ReplayCase.random(edit rng)
   path = case.emulate().path()
   expect case.replay().tally.ranked() == case.conflicts(path)
 }
@@ -166,7 +147,7 @@ test "the conflicts are exactly those of a plain model" (seed: u64) {
 test "no replay contradicts a verdict" (seed: u64) {
   set_time_limit(120s)
   var rng = random.new(seed)
-  case = Case.random(edit rng)
+  case = ReplayCase.random(edit rng)
   replay = case.replay()
   for address, verdict in cache.classify(case.program, case.shape) {
     if verdict is :hit { expect replay.misses[address] == 0 }

@@ -3,11 +3,10 @@ import ./assembler
 import ./count_model
 import ./emulator { no_traffic, one_word_cache }
 import ./helpers {
-  assembled, counted_program, idle, random_critical, random_input, random_program, random_shape,
-  random_traffic, replayable_program, steady_program,
+  ReplayCase, assembled, counted_program, idle, random_critical, random_input, random_program,
+  random_shape, steady_program,
 }
 import ./image { Image }
-import ./replay { Workload }
 import ./survey { Question, Survey }
 import ./traffic { Traffic }
 
@@ -108,9 +107,8 @@ test "a gap is weighed as its image would be" (seed: u64, is_recursive: Bool) {
 test "a gap is weighed as its image would be replayed" (seed: u64) {
   set_time_limit(120s)
   var rng = random.new(seed)
-  (program, shape) = (replayable_program(edit rng), random_shape(edit rng))
-  workload = Workload { traffic: random_traffic(edit rng), steps: rng.between(1, 600) }
-  question = Question { shape, critical: random_critical(edit rng, program), workload }
+  case = ReplayCase.random(edit rng)
+  (program, shape, question) = (case.program, case.shape, case.question())
   plan = Plan.new(program, question, program.padding())
   for routine in 0..program.routines.size {
     lines = rng.below(10)
@@ -233,18 +231,19 @@ test "with one word in a line, each move really saves a steady program some miss
 test "with traffic, each move really saves misses during runs, and changes no output" (seed: u64) {
   set_time_limit(120s)
   var rng = random.new(seed)
-  (program, shape) = (replayable_program(edit rng), random_shape(edit rng))
-  (critical, spare) = (random_critical(edit rng, program), rng.below(60))
-  (traffic, steps) = (random_traffic(edit rng), rng.between(1, 600))
-  question = Question { shape, critical, workload: Workload { traffic, steps } }
-  var plan = Plan.new(program, question, program.padding() + spare)
+  case = ReplayCase.random(edit rng)
+  (program, workload, spare) = (case.program, case.workload, rng.below(60))
+  var plan = Plan.new(program, case.question(), program.padding() + spare)
   _ = improve(edit plan, 20)
   expect plan.image.code.size - program.code.size <= spare
 
   images = [program] + layouts(plan)
-  real = images.map(layout => emulator.run_at_most(layout, shape, traffic, steps))
+  real = images.map(layout => {
+    emulator.run_at_most(layout, case.shape, workload.traffic, workload.steps)
+  })
+
   counts = List.filled_by(images.size, index => {
-    real[index].missed_by_run(images[index].routines[critical]).sum(missed => missed.size)
+    real[index].missed_by_run(images[index].routines[case.critical]).sum(missed => missed.size)
   })
 
   expect counts.last() == plan.survey.total()

@@ -16,6 +16,10 @@ pub type Survey = estimated(Estimate) | replayed(Replay)
 
 pub data Estimate { flow: Flow, path: CriticalPath, accesses: List<Access>, misses: Misses }
 
+pub fn Estimate.conflicts(self) -> List<Conflict> {
+  conflicts.find(@flow, @path, @misses, @accesses)
+}
+
 // The critical routine has to be one that can be reached from the entry point.
 pub fn Survey.new(program: Image, question: Question) -> Survey {
   if question.workload is some(workload) {
@@ -44,7 +48,7 @@ pub fn Survey.total(self) -> Int {
 // Heaviest first.
 pub fn Survey.conflicts(self) -> List<Conflict> {
   match self {
-    :estimated(found) => conflicts.find(found.flow, found.path, found.misses, found.accesses)
+    :estimated(estimate) => estimate.conflicts()
     :replayed(replay) => replay.tally.ranked()
   }
 }
