@@ -1,5 +1,5 @@
-// The plain version of the weighted count, from the rules in NOTES.md. It works on sets of single
-// instructions, one line at a time, and uses none of the analyzer's code.
+// The plain version of the weighted count, from the rules in README.md and NOTES.md. It works on
+// sets of single instructions, one line at a time, and uses none of the analyzer's code.
 import graph
 import ./between_model
 import ./image { Image }
