@@ -166,6 +166,7 @@ pub fn Plan.reserve_fill(edit self, page: PageWords) fails OverAllowance {
 // Makes the code a whole number of pages, if they were asked for. A later move would undo that, so
 // this comes last.
 pub fn Plan.fill_last_page(edit self) {
+  proved require if @page is some(page) { @image.fill_needed(page) <= @room() }
   claim if old @page is some(page) {
     is_filled(old @image, @image)
       and @image.code.size % page == 0
