@@ -54,7 +54,7 @@ frame. Without `--traffic`, `pad` has to go by an estimate, and its layout misse
   never fetched. It counts each routine's verdicts, or shows every instruction's with `--listing`.
   Then it counts the possible misses on the critical path, and names the conflicts there.
 - `state` shows the cache lines that must and may be present just before one instruction.
-- `pad` writes an image with a lower count, if it finds one. Each of its moves adds to the gap
+- `pad` writes an image with a lower count, if it finds one. Each of its moves changes the gap
   before one routine, and all of the image's padding has to fit in `--allowance`.
 
 ```sh
